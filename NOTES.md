@@ -1,0 +1,14 @@
+# Notes
+
+## Open questions
+- **Should a branch that just failed interrupt again?** The spec says that an interruptible choice switches as soon as a higher branch's condition holds, so it does, even if that branch failed a step ago and its condition has stayed true. The fallback is then canceled after one step. The other reading is to wait until the condition has been false.
+- **What if an action finishes in the step in which it's interrupted?** Here it finishes and isn't canceled, since the timeline says that it's already over. The choice still switches.
+- **What if a running branch's own condition stops holding?** Here it carries on. The spec only speaks of switching to a higher branch.
+
+## Rules that always hold
+1. An interruptible choice switches to a higher branch in the first step in which that branch's condition holds, and nothing else interrupts a fielder.
+2. An action that's interrupted is canceled exactly once. No action ends twice, or is dropped without ending.
+3. A sequence resumes at its unfinished child. It never repeats or skips one.
+4. Each use of a shared tree has its own progress and its own arguments.
+5. Files with a wrong argument, an unknown name or a tree that uses itself are refused before anything runs.
+6. A line is marked unvisited only if it never ran, and every line that never ran is marked.
