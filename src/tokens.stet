@@ -1,0 +1,104 @@
+// Splits a tree file or a timeline into words and punctuation, one token at a time.
+import scan
+import ./source { Place, Problem, Source }
+
+const word_bytes = ascii_set_where(c => c is 'a'..='z' | 'A'..='Z' | '0'..='9' | '_')
+
+const keywords: List<Text> = [
+  "action", "and", "choice", "do", "fact", "interruptible", "kind", "not", "or", "otherwise",
+  "sequence", "step", "tree", "until", "use", "wait", "when",
+]
+
+pub data Name { text: Text, place: Place }
+
+// A name with its arguments, such as `throw(keeper)`.
+pub data Call { name: Name, arguments: List<Name> }
+
+pub type Tokens { file: Str, scanner: scan.Scanner, lines: scan.LineIndex }
+
+pub fn Tokens.new(source: Source) -> Tokens {
+  text = source.text.trim_prefix("\u{feff}")
+  Tokens {
+    file: source.name,
+    scanner: scan.new(text, scan.Comments { line: "#" }),
+    lines: scan.LineIndex.new(text),
+  }
+}
+
+pub fn Tokens.is_at_end(edit self) -> Bool { @scanner.skip_to_token() is none }
+
+// Returns where the next token starts.
+pub fn Tokens.place(edit self) -> Place {
+  _ = @scanner.skip_to_token()
+  position = @lines.position(@scanner.offset())
+  Place { file: @file, line: position.line, column: position.column }
+}
+
+// Consumes a whole word if it comes next.
+pub fn Tokens.eat_word(edit self, word: Str) -> Bool { @scanner.eat_keyword(word, word_bytes) }
+
+// Consumes a punctuation mark if it comes next.
+pub fn Tokens.eat(edit self, mark: Str) -> Bool { @scanner.eat_token(mark) }
+
+pub fn Tokens.expect_word(edit self, word: Str) {
+  if not @eat_word(word) { fail @expected("`{word}`") }
+}
+
+pub fn Tokens.expect_mark(edit self, mark: Str) {
+  if not @eat(mark) { fail @expected("`{mark}`") }
+}
+
+// Describes the next token as a mistake, given what should have been there.
+pub fn Tokens.expected(edit self, wanted: Str) -> Problem {
+  place = @place()
+  word = @next_word()
+  found = match @scanner.peek() {
+    none => "the end of the file"
+    some(_) if keywords.has(word) => "the keyword `{word}`"
+    some(_) if not word.is_empty() => "`{word}`"
+    some(c) if c is '!'..='~' => "`{c}`"
+    some(c) => "the character U+{Int(c).hex(4).upper_ascii()}"
+  }
+
+  Problem { place, message: "expected {wanted}, but found {found}" }
+}
+
+fn Tokens.next_word(self) -> Text {
+  var ahead = copy @scanner
+  ahead.eat_word(word_bytes)
+}
+
+// `wanted` says what the name is for, in case it's missing.
+pub fn Tokens.name(edit self, wanted: Str) -> Name {
+  place = @place()
+  word = @next_word()
+  if word.is_empty() or keywords.has(word) { fail @expected(wanted) }
+  @expect_word(word)
+  Name { text: word, place }
+}
+
+// Reads items between parentheses, with commas between them. The parentheses may be left out if
+// there are no items.
+pub fn Tokens.parenthesized<T>(edit self, item: fn(edit Tokens) -> T fails Problem) -> List<T> {
+  var items = List<T>()
+  if not @eat("(") or @eat(")") { return items }
+  loop {
+    items.push(item(edit self))
+    if @eat(")") { return items }
+    if not @eat(",") { fail @expected("`,` or `)`") }
+  }
+}
+
+pub fn Tokens.call(edit self, wanted: Str) -> Call {
+  name = @name(wanted)
+  Call { name, arguments: @parenthesized(tokens => tokens.name("an argument")) }
+}
+
+// Writes a call in its one standard spelling, so that equal calls have equal text.
+pub fn spell_call(name: Str, arguments: [Text]) -> Text {
+  if arguments.is_empty() { name } else { "{name}({arguments.join(", ")})" }
+}
+
+pub fn Call.spelled(self) -> Text {
+  spell_call(@name.text, @arguments.map(argument => argument.text))
+}

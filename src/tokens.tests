@@ -1,0 +1,21 @@
+fn read_call(text: Str) -> Text {
+  source = Source { name: "a.bt", text }
+  var tokens = Tokens.new(source)
+  call = tokens.call("an action") catch problem { return problem.describe() }
+  call.spelled()
+}
+
+test "a call has one spelling, however it's laid out" {
+  expect read_call(each("dive", "dive()", "\u{feff}dive", " # Go!\r\n dive ( )")) == "dive"
+  expect read_call("throw (keeper ,\n flat)") == "throw(keeper, flat)"
+}
+
+test "a name may begin with a keyword" { expect read_call("double_back") == "double_back" }
+
+test "a mistake says where it is and what was there" {
+  expect read_call("") == "a.bt:1:1: expected an action, but found the end of the file"
+  expect read_call("\n  wait") == "a.bt:2:3: expected an action, but found the keyword `wait`"
+  expect read_call("throw(a b)") == "a.bt:1:9: expected `,` or `)`, but found `b`"
+  expect read_call("throw(a,)") == "a.bt:1:9: expected an argument, but found `)`"
+  expect read_call("\u{1b}") == "a.bt:1:1: expected an action, but found the character U+001B"
+}
