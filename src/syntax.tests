@@ -1,0 +1,50 @@
+fn parsed(text: Str) -> List<Declaration> { parse(Source { name: "a.bt", text }) }
+
+fn mistake_in(text: Str) -> Text {
+  _ = parsed(text) catch problem { return problem.describe() }
+  "no mistake"
+}
+
+test "each sort of declaration is read" {
+  declarations = parsed("kind End = keeper | bowler  fact near  action throw(end: End, via: End)")
+  expect declarations.map(one => one.name.text) == ["End", "near", "throw"]
+  expect declarations[0].meaning is :kind(values) and values.size == 2
+  expect declarations[1].meaning is :fact
+  expect declarations[2].parameters.map(one => one.name.text) == ["end", "via"]
+}
+
+test "a body keeps its order, its nesting and its lines" {
+  text = `
+    tree cover {
+      interruptible choice {
+        when near { do dive  use recover }
+        otherwise { }
+      }
+      wait until ready
+    }
+    `
+  :tree(body) = parsed(text)[0].meaning else panic("that's a tree")
+  expect body.map(one => (one.place.line, one.depth))
+    == [(2, 1), (3, 2), (3, 3), (3, 3), (4, 2), (6, 1)]
+  expect body[0].form is :interruptible_choice and body[5].form is :wait_until(_)
+}
+
+test "a statement in the wrong place is refused" {
+  expect mistake_in(`tree t { when a { } }`)
+    == "a.bt:1:10: `when` and `otherwise` belong directly inside a choice"
+  expect mistake_in(`tree t { choice { otherwise { } do a } }`)
+    == "a.bt:1:33: `otherwise` has to be the last branch of its choice"
+  expect mistake_in(`tree t { interruptible choice { do a } }`)
+    == "a.bt:1:33: a branch of an interruptible choice begins with `when` or `otherwise`"
+  expect mistake_in(`tree t { choice { } }`) == "a.bt:1:10: a choice needs at least one branch"
+  expect mistake_in(`tree t { choice { do a  when b { } otherwise { } } }`) == "no mistake"
+}
+
+test "unfinished input is refused" {
+  expect mistake_in(`tree t { do a`)
+    == "a.bt:1:14: expected a statement, such as `do`, or `}`, but found the end of the file"
+  expect mistake_in(`tree t { } }`)
+    == "a.bt:1:12: expected `kind`, `fact`, `action` or `tree`, but found `}`"
+  expect mistake_in(`tree t { wait ready }`) == "a.bt:1:15: expected `until`, but found `ready`"
+  expect mistake_in("action throw(end)") == "a.bt:1:17: expected `:`, but found `)`"
+}
