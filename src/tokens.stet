@@ -11,6 +11,11 @@ const keywords: List<Text> = [
 
 pub data Name { text: Text, place: Place }
 
+// Makes a message that begins with the name, and points at it.
+pub fn Name.problem(self, complaint: Str) -> Problem {
+  Problem { place: @place, message: "`{@text}` {complaint}" }
+}
+
 // A name with its arguments, such as `throw(keeper)`.
 pub data Call { name: Name, arguments: List<Name> }
 
