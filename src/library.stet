@@ -3,7 +3,7 @@ import graph
 import ./conditions
 import ./source { Problem, Refusal, Source }
 import ./syntax { Declaration, Meaning, Statement }
-import ./tokens { Call, Name }
+import ./tokens { Call, Name, Tokens }
 
 // Only `load` makes one, so nothing can run files that haven't passed the checks.
 pub type Library {
@@ -177,4 +177,37 @@ pub fn Library.declaration(self, name: Str) -> read Declaration {
 
 pub fn Library.count(self, category: Category) -> Int {
   @declarations.count((_, declaration) => category_of(declaration.meaning) == category)
+}
+
+// Why the tree to follow couldn't be chosen.
+pub data NoRoot { message: Text }
+
+// Chooses the tree to follow: the one that's asked for, as in "return_ball(keeper)", or else the
+// only one that has no parameters and that no other tree uses.
+pub fn Library.root(self, asked_for: Str?) -> Call {
+  if asked_for is some(text) {
+    return @parse_root(text) catch problem { fail NoRoot { message: "--tree: {problem.message}" } }
+  }
+
+  used = Set.of(@tree_uses().map(((_, name)) => name))
+  candidates = @declarations.values().filter(one => {
+    one.meaning is :tree(_) and one.parameters.is_empty() and not used.has(one.name.text)
+  })
+
+  if candidates is [only] { return Call { name: only.name, arguments: [] } }
+  if candidates.is_empty() {
+    fail NoRoot { message: "there's no top-level tree without parameters, so name one with --tree" }
+  }
+
+  names = candidates.map(one => one.name.text).join(", ")
+  fail NoRoot { message: "choose a tree with --tree, such as one of {names}" }
+}
+
+fn Library.parse_root(self, text: Str) -> Call {
+  option = Source { name: "--tree", text }
+  var input = Tokens.new(option)
+  call = input.call("a tree")
+  if not input.is_at_end() { fail input.expected("nothing more") }
+  if @check_call(call, :tree).first() is some(problem) { fail problem }
+  call
 }

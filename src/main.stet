@@ -2,16 +2,24 @@
 import cli
 import io
 import printf
-import ./library { Library }
+import ./expand
+import ./library { Library, NoRoot }
+import ./report { Listing }
 import ./source { Refusal, Source }
 
 // Checks cricket fielders' behavior trees, and shows what they do in a scenario.
 type Command =
-  | check(files: TreeFiles)  // check names and arguments
+  | check(files: TreeFiles)       // check names and arguments
+  | show(files: TreeFiles, Show)  // print a tree with its shared trees expanded
+
+data Show {
+  tree: Text?,  // the tree to print, if there are several, with any arguments
+}
 
 type TreeFiles = List<cli.File> where it.size > 0
 
 Command is cli.Cli
+Show is cli.Cli { tree as "--tree NAME" }
 
 const mistake_in_input: u8 = 1
 const cannot_start: u8 = 2
@@ -30,9 +38,16 @@ fn check(files: [cli.File]) {
   Console.print("No mistakes in {trees}, {actions} and {facts}.")
 }
 
+fn show(files: [cli.File], options: Show) {
+  loaded = load(files)
+  tree = expand.expand(loaded, loaded.root(options.tree))
+  io.with_stdout(print => print(Listing.of(tree).plain()))
+}
+
 fn perform(command: Command) {
   match command {
     :check(files) => check(files)
+    :show(files, options) => show(files, options)
   }
 }
 
@@ -43,6 +58,10 @@ fn main() -> u8 {
       Refusal(refusal) => {
         for problem in refusal.problems { io.print_error(problem.describe()) }
         mistake_in_input
+      }
+      NoRoot(e) => {
+        io.print_error("fielder: {e.message}")
+        cannot_start
       }
       io.Error(e) => io.report(cannot_start, "fielder: {e}")
     }

@@ -1,0 +1,82 @@
+// Builds one Tree from a library, by copying a shared tree's body in at each of its uses.
+import ./conditions
+import ./library { Library }
+import ./syntax { Form, Statement }
+import ./tokens { Call }
+import ./tree { Line, Role, Tree }
+
+// Maps the name of each of a tree's parameters to its value.
+type Bindings = Map<Text, Text>
+
+// A use of a tree whose body is partly copied. `depth` is that of the `use` line.
+type Use { tree_name: Text, copied: Int = 0, bindings: Bindings, depth: Int }
+
+// `root` has to be a call of a tree that passes `Library.check_call`.
+pub fn expand(library: Library, root: Call) -> Tree {
+  place = library.declaration(root.name.text).name.place
+  var lines: List<Line> = [
+    Line { role: :in_order, label: "tree {root.spelled()}", place, depth: 0 },
+  ]
+  var unfinished: List<Use> = [begin_use(library, root, Bindings(), 0)]
+  while edit unfinished.last() is some(current) {
+    statement = body_of(library, current.tree_name).get(current.copied) else {
+      _ = unfinished.pop()
+      continue
+    }
+
+    current.copied += 1
+    depth = current.depth + statement.depth
+    (role, label) = fill_in(statement.form, current.bindings)
+    lines.push(Line { role, label, place: statement.place, depth })
+    if statement.form is :use(call) {
+      inner = begin_use(library, call, current.bindings, depth)
+      unfinished.push(inner)
+    }
+  }
+
+  Tree.of(lines)
+}
+
+fn body_of(library: Library, tree_name: Str) -> [Statement] {
+  :tree(body) = library.declaration(tree_name).meaning else panic("only a tree can be used")
+  body
+}
+
+fn begin_use(library: Library, call: Call, outer: Bindings, depth: Int) -> Use {
+  declaration = library.declaration(call.name.text)
+  var bindings = Bindings()
+  for at, value in argument_values(call, outer) {
+    bindings[declaration.parameters[at].name.text] = value
+  }
+
+  Use { tree_name: call.name.text, bindings, depth }
+}
+
+// An argument that isn't a parameter is a value, which stands for itself.
+fn argument_values(call: Call, bindings: Bindings) -> List<Text> {
+  call.arguments.map(argument => bindings.get(argument.text) else argument.text)
+}
+
+fn spell(call: Call, bindings: Bindings) -> Text {
+  tokens.spell_call(call.name.text, argument_values(call, bindings))
+}
+
+// Returns a statement's role and its label.
+fn fill_in(form: Form, bindings: Bindings) -> (Role, Text) {
+  match form {
+    :sequence => (:in_order, "sequence")
+    :otherwise => (:in_order, "otherwise")
+    :choice => (:choice, "choice")
+    :interruptible_choice => (:interruptible_choice, "interruptible choice")
+    :use(call) => (:in_order, "use {spell(call, bindings)}")
+    :do(call) => (:action(spell(call, bindings)), "do {spell(call, bindings)}")
+    :when(written) => {
+      condition = conditions.fill_in(written, call => spell(call, bindings))
+      (:when(condition), "when {conditions.describe(condition)}")
+    }
+    :wait_until(written) => {
+      condition = conditions.fill_in(written, call => spell(call, bindings))
+      (:wait(condition), "wait until {conditions.describe(condition)}")
+    }
+  }
+}

@@ -1,0 +1,24 @@
+// Helpers that several modules' tests share.
+import ./expand
+import ./library { Library }
+import ./source { Source }
+import ./tree { Tree }
+
+const vocabulary = """
+  kind End = keeper | bowler
+  fact catch_on  fact ball_coming  fact ready(end: End)
+  action dive  action chase  action pick_up  action walk_in  action throw(end: End)
+  action relay(from: End, to: End)
+  """
+
+pub fn library_of(trees: Str) -> Library {
+  library.load([
+    Source { name: "common.bt", text: vocabulary },
+    Source { name: "a.bt", text: trees },
+  ])
+}
+
+pub fn tree_of(trees: Str) -> Tree {
+  loaded = library_of(trees)
+  expand.expand(loaded, loaded.root(none))
+}
