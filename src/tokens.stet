@@ -3,6 +3,7 @@ import scan
 import ./source { Place, Problem, Source }
 
 const word_bytes = ascii_set_where(c => c is 'a'..='z' | 'A'..='Z' | '0'..='9' | '_')
+const quote_or_newline = ascii_set("\"\n")
 
 const keywords: List<Text> = [
   "action", "and", "choice", "do", "fact", "interruptible", "kind", "not", "or", "otherwise",
@@ -80,6 +81,18 @@ pub fn Tokens.name(edit self, wanted: Str) -> Name {
   if word.is_empty() or keywords.has(word) { fail @expected(wanted) }
   @expect_word(word)
   Name { text: word, place }
+}
+
+// Reads text between double quotes on one line, if a quote comes next.
+pub fn Tokens.quoted(edit self) -> Text? {
+  place = @place()
+  if not @eat("\"") { return none }
+  text: Text = @scanner.eat_until_one_of(quote_or_newline)
+  if not @scanner.eat("\"") {
+    fail Problem { place, message: "this quote isn't closed on its line" }
+  }
+
+  text
 }
 
 // Reads items between parentheses, with commas between them. The parentheses may be left out if

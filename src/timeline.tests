@@ -1,0 +1,55 @@
+import ./fixtures { library_of }
+
+fn parsed(text: Str) -> List<Step> { parse(Source { name: "t", text }, library_of("")) }
+
+fn mistakes_in(text: Str) -> List<Text> {
+  _ = parsed(text) catch refusal { return refusal.problems.map(problem => problem.describe()) }
+  []
+}
+
+test "each step holds what's written under it" {
+  text = """
+    step
+    step "Edged, #2"  # A comment.
+      ready( keeper ) is true
+      ready(bowler) is false
+      chase succeeds
+      throw(bowler) fails
+    step chase fails
+    """
+  expect parsed(text) == [
+    Step {},
+    Step {
+      title: "Edged, #2",
+      facts: Map.of_pairs([("ready(keeper)", true), ("ready(bowler)", false)]),
+      outcomes: Map.of_pairs([("chase", Outcome.succeeded), ("throw(bowler)", Outcome.failed)]),
+    },
+    Step { outcomes: Map.of_pairs([("chase", Outcome.failed)]) },
+  ]
+}
+
+test "names and arguments are checked as they are in a tree" {
+  expect mistakes_in("step\nchase is true\ncatch_on fails\nthrow(umpire) fails\nready is true") == [
+    "t:2:1: `chase` is an action, not a fact",
+    "t:3:1: `catch_on` is a fact, not an action",
+    "t:4:7: `umpire` isn't a value of End, which has keeper, bowler",
+    "t:5:1: `ready` takes 1 argument, but is given 0",
+  ]
+}
+
+test "a step can't contradict itself" {
+  expect mistakes_in("step\ndive succeeds\ndive fails")
+    == ["t:3:1: `dive` is given twice in this step"]
+  expect mistakes_in("step\ncatch_on is true\ncatch_on is false")
+    == ["t:3:1: `catch_on` is given twice in this step"]
+}
+
+test "a mistake of syntax is refused" {
+  expect mistakes_in("") == ["t:1:1: expected `step`, but found the end of the file"]
+  expect mistakes_in("dive fails") == ["t:1:1: expected `step`, but found `dive`"]
+  expect mistakes_in("step \"Edged\nstep \"") == ["t:1:6: this quote isn't closed on its line"]
+  expect mistakes_in("step catch_on is on")
+    == ["t:1:18: expected `true` or `false`, but found `on`"]
+  expect mistakes_in("step dive ends")
+    == ["t:1:11: expected `is`, `succeeds` or `fails`, but found `ends`"]
+}
