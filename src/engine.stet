@@ -1,0 +1,101 @@
+// Decides what a fielder does in one step.
+//
+// A fielder does one thing at a time, so all of its progress is which action or wait is running.
+// The blocks around that node are the active path, and each of them is at the child on that path.
+import ./conditions { holds }
+import ./timeline { Outcome }
+import ./tree { Tree }
+
+// The facts that are true in this step, and the actions that the timeline finishes in it.
+pub data World { true_facts: Set<Text> = Set(), outcomes: Map<Text, Outcome> = Map() }
+
+pub type Change =
+  | started
+  | succeeded
+  | failed
+  | passed_over  // A `when` was tried, and its condition didn't hold.
+
+pub data Event { node: Int, change: Change }
+
+// What happened in a step, in order, and which action or wait is running after it.
+pub data Turn { events: List<Event>, running: Int? }
+
+// If nothing is running, the tree starts from its top.
+pub fn advance(tree: Tree, running: Int?, world: World) -> Turn {
+  leaf = running else return follow(tree, world, attempt(tree, world, 0))
+  change = natural_end(tree, world, leaf) else return Turn { events: [], running }
+  follow(tree, world, Event { node: leaf, change })
+}
+
+// Returns how an action or a wait that began in an earlier step ends in this one, if it does.
+fn natural_end(tree: Tree, world: World, leaf: Int) -> Change? {
+  match tree.nodes[leaf].line.role {
+    :action(action) => if (try world.outcomes.get(action)) is :succeeded {
+      :succeeded
+    } else {
+      :failed
+    }
+    :wait(condition) => if holds(condition, world.true_facts) { :succeeded } else { none }
+    else => panic("only an action or a wait can be running")
+  }
+}
+
+// Plays out all that follows from an event, until something has to wait or the whole tree ends.
+fn follow(tree: Tree, world: World, first: Event) -> Turn {
+  var events: List<Event> = [first], last = first
+  while consequence(tree, world, last) is some(next) {
+    events.push(next)
+    last = next
+  }
+
+  Turn { events, running: if last.change is :started { last.node } else { none } }
+}
+
+fn consequence(tree: Tree, world: World, event: Event) -> Event? {
+  if event.change is :started { return after_start(tree, world, event.node) }
+  after_end(tree, world, event.node, has_succeeded: event.change is :succeeded)
+}
+
+fn after_start(tree: Tree, world: World, at: Int) -> Event? {
+  node = tree.nodes[at]
+  if node.end > at + 1 { return attempt(tree, world, at + 1) }
+  match node.line.role {
+    :action(_) => none
+    :wait(condition) if not holds(condition, world.true_facts) => none
+    else => Event { node: at, change: :succeeded }  // a wait that's over already, or an empty block
+  }
+}
+
+// A choice moves on to its next child after a failure, and any other block after a success.
+// Otherwise, or if there's no next child, the block ends as its child did.
+fn after_end(tree: Tree, world: World, at: Int, has_succeeded: Bool) -> Event? {
+  node = tree.nodes[at]
+  parent = try node.parent
+  block = tree.nodes[parent]
+  is_choice = block.line.role is :choice | :interruptible_choice
+  if is_choice != has_succeeded and node.end < block.end { return attempt(tree, world, node.end) }
+  Event { node: parent, change: if has_succeeded { :succeeded } else { :failed } }
+}
+
+fn attempt(tree: Tree, world: World, at: Int) -> Event {
+  is_barred =
+    tree.nodes[at].line.role is :when(condition) and not holds(condition, world.true_facts)
+  Event { node: at, change: if is_barred { :passed_over } else { :started } }
+}
+
+// A fielder partway through a timeline.
+pub type Fielder { pub readonly world: World = World {}, pub readonly running: Int? = none }
+
+pub fn Fielder.new() -> Fielder { Fielder {} }
+
+// Returns what happened. Facts last until they're changed, but an outcome is only for its own step.
+pub fn Fielder.take_step(edit self, tree: Tree, step: timeline.Step) -> List<Event> {
+  for fact, is_true in step.facts {
+    if is_true { @world.true_facts.add(fact) } else { _ = @world.true_facts.swap_remove(fact) }
+  }
+
+  @world.outcomes = step.outcomes
+  turn = advance(tree, @running, @world)
+  @running = turn.running
+  turn.events
+}
