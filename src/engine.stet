@@ -14,6 +14,8 @@ pub type Change =
   | succeeded
   | failed
   | passed_over  // A `when` was tried, and its condition didn't hold.
+  | canceled     // An action or a wait was stopped for a higher branch.
+  | interrupted  // A block was left for a higher branch.
 
 pub data Event { node: Int, change: Change }
 
@@ -23,8 +25,53 @@ pub data Turn { events: List<Event>, running: Int? }
 // If nothing is running, the tree starts from its top.
 pub fn advance(tree: Tree, running: Int?, world: World) -> Turn {
   leaf = running else return follow(tree, world, attempt(tree, world, 0))
-  change = natural_end(tree, world, leaf) else return Turn { events: [], running }
+  ending = natural_end(tree, world, leaf)
+  if interrupter(tree, world, leaf) is some(branch) {
+    // What has just ended by itself has nothing left to cancel.
+    var events: List<Event> = [Event { node: leaf, change: ending else :canceled }]
+    events += interrupted_blocks(tree, leaf, branch)
+    rest = follow(tree, world, Event { node: branch, change: :started })
+    return Turn { events: events + rest.events, running: rest.running }
+  }
+
+  change = ending else return Turn { events: [], running }
   follow(tree, world, Event { node: leaf, change })
+}
+
+// Finds the branch that should take over from a running leaf. It goes down the active path, looking
+// at each child that's ahead of it, so an outer choice comes before an inner one.
+fn interrupter(tree: Tree, world: World, leaf: Int) -> Int? {
+  var at = 0
+  while at < leaf {
+    node = tree.nodes[at]
+    if leaf < node.end {
+      at += 1
+      continue
+    }
+
+    is_interruptible =
+      node.parent is some(parent) and tree.nodes[parent].line.role is :interruptible_choice
+    if is_interruptible
+        and node.line.role is :when(condition)
+        and holds(condition, world.true_facts) {
+      return at
+    }
+
+    at = node.end
+  }
+
+  none
+}
+
+// Lists the blocks around a leaf that are left when `branch` takes over, from the inside out.
+fn interrupted_blocks(tree: Tree, leaf: Int, branch: Int) -> List<Event> {
+  var events = List<Event>(), at = leaf
+  while tree.nodes[at].parent is some(block) and block > branch {
+    events.push(Event { node: block, change: :interrupted })
+    at = block
+  }
+
+  events
 }
 
 // Returns how an action or a wait that began in an earlier step ends in this one, if it does.

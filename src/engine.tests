@@ -75,3 +75,73 @@ test "a second use of a shared tree starts from its top" {
     "pick_up succeeded, throw(bowler) started",
   ]
 }
+
+const catch_or_field = `
+  tree t {
+    interruptible choice {
+      when catch_on { do dive }
+      when ball_coming { do chase  do pick_up }
+      otherwise { do walk_in }
+    }
+  }
+  `
+
+test "a higher branch takes over at once, and cancels the old action once" {
+  expect actions(catch_or_field, [
+    "",
+    "ball_coming is true",
+    "",
+    "catch_on is true",
+    "",
+    "chase succeeds",
+  ])
+    == [
+      "walk_in started",
+      "walk_in canceled, chase started",
+      "",
+      "chase canceled, dive started",
+      "",
+      "",
+    ]
+}
+
+test "the highest branch wins, and a lower one never interrupts" {
+  expect actions(catch_or_field, ["", "ball_coming is true  catch_on is true", "catch_on is false"])
+    == ["walk_in started", "walk_in canceled, dive started", ""]
+}
+
+test "an action that finishes as it's interrupted isn't canceled, and its sequence goes no further" {
+  expect actions(catch_or_field, ["ball_coming is true", "chase succeeds  catch_on is true"])
+    == ["chase started", "chase succeeded, dive started"]
+}
+
+test "an interrupted branch starts from its top the next time" {
+  steps = [
+    "ball_coming is true",
+    "chase succeeds",
+    "catch_on is true",
+    "catch_on is false  dive fails",
+  ]
+  expect actions(catch_or_field, steps)[2..]
+    == ["pick_up canceled, dive started", "dive failed, chase started"]
+}
+
+test "a branch that failed interrupts again if its condition still holds" {
+  expect actions(catch_or_field, ["catch_on is true", "dive fails", ""])
+    == ["dive started", "dive failed, walk_in started", "walk_in canceled, dive started"]
+}
+
+test "when nested choices both want to switch, the outer one does, with one cancel" {
+  trees = `
+    tree t { interruptible choice { when catch_on { do dive } otherwise { use field } } }
+    tree field { interruptible choice { when ball_coming { do chase } otherwise { do walk_in } } }
+    `
+  expect actions(trees, ["", "ball_coming is true  catch_on is true"])[1]
+    == "walk_in canceled, dive started"
+  expect actions(trees, ["", "ball_coming is true"])[1] == "walk_in canceled, chase started"
+}
+
+test "a choice that has ended can't interrupt what comes after it" {
+  trees = `tree t { interruptible choice { when catch_on { do dive } otherwise { } } do chase }`
+  expect actions(trees, ["", "catch_on is true"]) == ["chase started", ""]
+}
