@@ -2,24 +2,33 @@
 import cli
 import io
 import printf
+import ./engine { Fielder }
 import ./expand
 import ./library { Library, NoRoot }
 import ./report { Listing }
 import ./source { Refusal, Source }
+import ./timeline
 
 // Checks cricket fielders' behavior trees, and shows what they do in a scenario.
 type Command =
   | check(files: TreeFiles)       // check names and arguments
   | show(files: TreeFiles, Show)  // print a tree with its shared trees expanded
+  | run(files: TreeFiles, Run)    // follow a timeline, and print the tree at each step
 
 data Show {
   tree: Text?,  // the tree to print, if there are several, with any arguments
+}
+
+data Run {
+  timeline: cli.File,  // the facts and action outcomes of each step
+  tree: Text?,         // the tree to follow, if there are several, with any arguments
 }
 
 type TreeFiles = List<cli.File> where it.size > 0
 
 Command is cli.Cli
 Show is cli.Cli { tree as "--tree NAME" }
+Run is cli.Cli { timeline as "-t --timeline FILE", tree as "--tree NAME" }
 
 const mistake_in_input: u8 = 1
 const cannot_start: u8 = 2
@@ -44,10 +53,28 @@ fn show(files: [cli.File], options: Show) {
   io.with_stdout(print => print(Listing.of(tree).plain()))
 }
 
+fn run(files: [cli.File], options: Run) {
+  loaded = load(files)
+  root = loaded.root(options.tree)
+  steps = timeline.parse(read_source(options.timeline), loaded)
+  tree = expand.expand(loaded, root)
+  listing = Listing.of(tree)
+  var fielder = Fielder.new()
+  io.with_stdout(print => {
+    for at, step in steps {
+      events = fielder.take_step(tree, step)
+      print(report.step_heading(tree, at + 1, step, events))
+      print(listing.at_step(tree, events, fielder.running))
+      print("\n")
+    }
+  })
+}
+
 fn perform(command: Command) {
   match command {
     :check(files) => check(files)
     :show(files, options) => show(files, options)
+    :run(files, options) => run(files, options)
   }
 }
 

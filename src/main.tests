@@ -76,3 +76,91 @@ test "show doesn't guess which tree is meant" with scenarios {
       == usage_error("--tree: expected nothing more, but found `x`")
   })
 }
+
+const slip = `
+  tree slip {
+    interruptible choice {
+      when catch_on { do dive }
+      when ball_coming { do chase }
+      otherwise { do walk_in }
+    }
+  }
+  `
+
+test "run prints the active path and what happened, for each step" with scenarios {
+  with_examples(() => {
+    write_file("slip.bt", slip)
+    write_file(
+      "t",
+      `step  step "Edged" catch_on is true  step walk_in succeeds  step dive succeeds`,
+    )
+    expect run_command("run common.bt slip.bt -t t") == CommandResult {
+      stdout: """
+        Step 1
+          Fielder: walk_in started
+        > slip.bt:1  tree slip               started
+        > slip.bt:2    interruptible choice  started
+          slip.bt:3      when catch_on       condition is false
+          slip.bt:3        do dive
+          slip.bt:4      when ball_coming    condition is false
+          slip.bt:4        do chase
+        > slip.bt:5      otherwise           started
+        > slip.bt:5        do walk_in        started
+
+        Step 2: Edged
+          Given: catch_on is true
+          Fielder: walk_in canceled, dive started
+        > slip.bt:1  tree slip
+        > slip.bt:2    interruptible choice
+        > slip.bt:3      when catch_on       started
+        > slip.bt:3        do dive           started
+          slip.bt:4      when ball_coming
+          slip.bt:4        do chase
+          slip.bt:5      otherwise           interrupted
+          slip.bt:5        do walk_in        canceled
+
+        Step 3
+          Ignored, as it wasn't running: walk_in succeeds
+        > slip.bt:1  tree slip
+        > slip.bt:2    interruptible choice
+        > slip.bt:3      when catch_on
+        > slip.bt:3        do dive           still running
+          slip.bt:4      when ball_coming
+          slip.bt:4        do chase
+          slip.bt:5      otherwise
+          slip.bt:5        do walk_in
+
+        Step 4
+          Given: dive succeeds
+          Fielder: dive succeeded
+          slip.bt:1  tree slip               succeeded
+          slip.bt:2    interruptible choice  succeeded
+          slip.bt:3      when catch_on       succeeded
+          slip.bt:3        do dive           succeeded
+          slip.bt:4      when ball_coming
+          slip.bt:4        do chase
+          slip.bt:5      otherwise
+          slip.bt:5        do walk_in
+
+
+        """,
+    }
+  })
+}
+
+test "a mistake late in a timeline stops the run before its first step" with scenarios {
+  with_examples(() => {
+    write_file("t", "step\nstep\n  throw(umpire) fails")
+    expect run_command("run common.bt cover.bt -t t") == CommandResult {
+      exit_code: 1,
+      stderr: "t:3:9: `umpire` isn't a value of End, which has keeper, bowler\n",
+    }
+  })
+}
+
+test "a step's title can't control the terminal" with scenarios {
+  with_examples(() => {
+    write_file("t", "step \"\u{1b}[2J\"")
+    expect run_command("run common.bt cover.bt -t t").stdout.starts_with("Step 1: \u{fffd}[2J\n")
+  })
+}

@@ -1,4 +1,7 @@
 // Prints a tree as annotated source: a marker, a file and line, the statement and a note.
+import printf
+import ./engine { Change, Event }
+import ./timeline { Outcome, Step }
 import ./tree { Tree }
 
 // The lines of a tree, laid out once and then annotated for each step.
@@ -18,3 +21,62 @@ pub fn Listing.of(tree: Tree) -> Listing {
 fn widest(texts: [Text]) -> Int { texts.map(text => text.char_count()).max() else 0 }
 
 pub fn Listing.plain(self) -> Text { @rows.map(row => "{row}\n").join("") }
+
+fn Listing.row(self, at: Int, marker: Char, note: Str) -> Text {
+  if note.is_empty() { return "{marker} {@rows[at]}\n" }
+  "{marker} {@rows[at].pad_end(@width)}  {note}\n"
+}
+
+table describe_change(change: Change) -> Str {
+  :started     => "started"
+  :succeeded   => "succeeded"
+  :failed      => "failed"
+  :passed_over => "condition is false"
+  :canceled    => "canceled"
+  :interrupted => "interrupted"
+}
+
+fn describe_outcome(action: Str, outcome: Outcome) -> Text {
+  if outcome is :succeeded { "{action} succeeds" } else { "{action} fails" }
+}
+
+// Says what the timeline gave in a step, and what became of the fielder's actions, in order.
+pub fn step_heading(tree: Tree, number: Int, step: Step, events: [Event]) -> Text {
+  var done = List<Text>(), finished = Set<Text>()
+  for event in events {
+    :action(action) = tree.nodes[event.node].line.role else continue
+    done.push("{action} {describe_change(event.change)}")
+    if event.change is :succeeded | :failed { finished.add(action) }
+  }
+
+  var given = step.facts.map((fact, is_true) => "{fact} is {is_true}"), ignored = List<Text>()
+  for action, outcome in step.outcomes {
+    edit list = if finished.has(action) { given } else { ignored }
+    list.push(describe_outcome(action, outcome))
+  }
+
+  var heading = "Step {number}"
+  if step.title is some(title) { heading += ": {printf.replace_control_chars(title)}" }
+  "{heading}\n"
+    + labeled("Given", given)
+    + labeled("Ignored, as it wasn't running", ignored)
+    + labeled("Fielder", done)
+}
+
+fn labeled(label: Str, items: [Text]) -> Text {
+  if items.is_empty() { "" } else { "  {label}: {items.join(", ")}\n" }
+}
+
+// Marks the active path with `>`, and notes what happened to each line in a step.
+pub fn Listing.at_step(self, tree: Tree, events: [Event], running: Int?) -> Text {
+  var notes = List.filled(@rows.size, List<Str>()), markers = List.filled(@rows.size, ' ')
+  for event in events { notes[event.node].push(describe_change(event.change)) }
+  if running is some(leaf) {
+    for at in tree.path_from(leaf) { markers[at] = '>' }
+    if notes[leaf].is_empty() { notes[leaf].push("still running") }
+  }
+
+  var text = ""
+  for at, note in notes { text += @row(at, markers[at], note.join(", ")) }
+  text
+}

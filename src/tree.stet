@@ -33,3 +33,10 @@ pub fn Tree.of(take lines: List<Line>) -> Tree {
 
   Tree { nodes }
 }
+
+// Lists a node and the blocks around it, from the inside out.
+pub fn Tree.path_from(self, node: Int) -> List<Int> {
+  var path: List<Int> = [node]
+  while @nodes[path[path.size - 1]].parent is some(parent) { path.push(parent) }
+  path
+}
