@@ -4,6 +4,7 @@ import io
 import printf
 import ./engine { Fielder }
 import ./expand
+import ./history { History }
 import ./library { Library, NoRoot }
 import ./report { Listing }
 import ./source { Refusal, Source }
@@ -22,6 +23,7 @@ data Show {
 data Run {
   timeline: cli.File,  // the facts and action outcomes of each step
   tree: Text?,         // the tree to follow, if there are several, with any arguments
+  summary: Bool,       // print only the summary
 }
 
 type TreeFiles = List<cli.File> where it.size > 0
@@ -59,14 +61,18 @@ fn run(files: [cli.File], options: Run) {
   steps = timeline.parse(read_source(options.timeline), loaded)
   tree = expand.expand(loaded, root)
   listing = Listing.of(tree)
-  var fielder = Fielder.new()
+  var fielder = Fielder.new(), history = History.new(tree.nodes.size)
   io.with_stdout(print => {
     for at, step in steps {
       events = fielder.take_step(tree, step)
+      history.record(events)
+      if options.summary { continue }
       print(report.step_heading(tree, at + 1, step, events))
       print(listing.at_step(tree, events, fielder.running))
       print("\n")
     }
+
+    print(listing.summary(history))
   })
 }
 

@@ -3,6 +3,7 @@ import server/scenarios { CommandResult, run_command, write_file }
 
 const common: [u8] = embed "../examples/common.bt"
 const cover: [u8] = embed "../examples/cover.bt"
+const drive: [u8] = embed "../examples/drive.timeline"
 
 fn with_examples(scene: fn()) {
   scenarios.run(main, autostart: false, files: [("common.bt", common), ("cover.bt", cover)], scene)
@@ -142,6 +143,16 @@ test "run prints the active path and what happened, for each step" with scenario
           slip.bt:5      otherwise
           slip.bt:5        do walk_in
 
+        Summary of 4 steps
+          slip.bt:1  tree slip               1-4 succeeded
+          slip.bt:2    interruptible choice  1-4 succeeded
+          slip.bt:3      when catch_on       2-4 succeeded
+          slip.bt:3        do dive           2-4 succeeded
+        ! slip.bt:4      when ball_coming    unvisited
+        ! slip.bt:4        do chase          unvisited
+          slip.bt:5      otherwise           1-2 interrupted
+          slip.bt:5        do walk_in        1-2 canceled
+        Unvisited: 2 of 8 lines
 
         """,
     }
@@ -162,5 +173,45 @@ test "a step's title can't control the terminal" with scenarios {
   with_examples(() => {
     write_file("t", "step \"\u{1b}[2J\"")
     expect run_command("run common.bt cover.bt -t t").stdout.starts_with("Step 1: \u{fffd}[2J\n")
+  })
+}
+
+test "the summary tells the uses of a shared tree apart" with scenarios {
+  with_examples(() => {
+    write_file("t", drive)
+    expect run_command("run common.bt cover.bt -t t --summary") == CommandResult {
+      stdout: """
+        Summary of 8 steps
+          cover.bt:1    tree cover                                   1-8 succeeded
+          cover.bt:2      interruptible choice                       1-8 succeeded
+          cover.bt:3        when catch_on                            3-4 failed
+          cover.bt:3          do dive                                3-4 failed
+          cover.bt:4        when ball_coming and not called_off      2-3 interrupted, 4-8 succeeded
+          cover.bt:5          do chase                               2-3 canceled, 4-5 succeeded
+          cover.bt:6          choice                                 5-8 succeeded
+        ! cover.bt:7            when batter_short(bowler)            unvisited
+        ! cover.bt:7              use return_ball(bowler)            unvisited
+        ! common.bt:17              do pick_up                       unvisited
+        ! common.bt:18              wait until gloves_ready(bowler)  unvisited
+        ! common.bt:19              do throw(bowler)                 unvisited
+          cover.bt:8            otherwise                            5-8 succeeded
+          cover.bt:8              use return_ball(keeper)            5-8 succeeded
+          common.bt:17              do pick_up                       5-6 succeeded
+          common.bt:18              wait until gloves_ready(keeper)  6-7 succeeded
+          common.bt:19              do throw(keeper)                 7-8 succeeded
+          cover.bt:11       otherwise                                1-2 interrupted
+          cover.bt:11         do walk_in                             1-2 canceled
+        Unvisited: 5 of 19 lines
+
+        """,
+    }
+  })
+}
+
+test "the summary shows what's still running when the timeline ends" with scenarios {
+  with_examples(() => {
+    write_file("t", "step step")
+    expect run_command("run common.bt cover.bt -t t --summary").stdout
+      .contains(" 1-2 still running\nUnvisited: 15 of 19 lines\n")
   })
 }

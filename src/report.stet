@@ -1,6 +1,7 @@
 // Prints a tree as annotated source: a marker, a file and line, the statement and a note.
 import printf
 import ./engine { Change, Event }
+import ./history { History, Visit }
 import ./timeline { Outcome, Step }
 import ./tree { Tree }
 
@@ -79,4 +80,32 @@ pub fn Listing.at_step(self, tree: Tree, events: [Event], running: Int?) -> Text
   var text = ""
   for at, note in notes { text += @row(at, markers[at], note.join(", ")) }
   text
+}
+
+// Notes the steps in which each line ran, and marks the lines that never did with `!`.
+pub fn Listing.summary(self, history: History) -> Text {
+  var text = "Summary of {history.step_count.with_noun("step", "steps")}\n", unvisited = 0
+  for at, visits in history.visits {
+    if history.is_unvisited(at) {
+      unvisited += 1
+      text += @row(at, '!', "unvisited")
+    } else {
+      text += @row(
+        at,
+        ' ',
+        visits.map(visit => describe_visit(visit, history.step_count)).join(", "),
+      )
+    }
+  }
+
+  text + "Unvisited: {unvisited} of {@rows.size.with_noun("line", "lines")}\n"
+}
+
+fn describe_visit(visit: Visit, step_count: Int) -> Text {
+  ending = visit.ending else return "{describe_steps(visit.first_step, step_count)} still running"
+  "{describe_steps(visit.first_step, ending.step)} {describe_change(ending.change)}"
+}
+
+fn describe_steps(first: Int, last: Int) -> Text {
+  if first == last { "{first}" } else { "{first}-{last}" }
 }

@@ -1,0 +1,32 @@
+// Remembers in which steps each node ran, over a whole timeline.
+import ./engine { Change, Event }
+
+// One run of a node. It has no ending while it's still going on.
+pub data Visit { first_step: Int, ending: Ending? = none }
+
+pub data Ending { step: Int, change: Change }
+
+// `visits` has a list for each node of the tree.
+pub type History { pub readonly visits: List<List<Visit>>, pub readonly step_count: Int = 0 }
+
+pub fn History.new(node_count: Size) -> History {
+  History { visits: List.filled(node_count, List<Visit>()) }
+}
+
+// Adds the next step.
+pub fn History.record(edit self, events: [Event]) {
+  @step_count += 1
+  for event in events {
+    match event.change {
+      :started => @visits[event.node].push(Visit { first_step: @step_count })
+      :passed_over => {}
+      :succeeded | :failed | :canceled | :interrupted => {
+        edit visit = @visits[event.node].last() else panic("a node ended without starting")
+        if visit.ending is not none { panic("a node ended twice") }
+        visit.ending = Ending { step: @step_count, change: event.change }
+      }
+    }
+  }
+}
+
+pub fn History.is_unvisited(self, node: Int) -> Bool { @visits[node].is_empty() }
