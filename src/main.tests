@@ -1,5 +1,7 @@
 // These tests run the real main on a simulated machine.
+import tasks
 import server/scenarios { CommandResult, run_command, write_file }
+import ./model
 
 const common: [u8] = embed "../examples/common.bt"
 const cover: [u8] = embed "../examples/cover.bt"
@@ -213,5 +215,57 @@ test "the summary shows what's still running when the timeline ends" with scenar
     write_file("t", "step step")
     expect run_command("run common.bt cover.bt -t t --summary").stdout
       .contains(" 1-2 still running\nUnvisited: 15 of 19 lines\n")
+  })
+}
+
+// Cuts the output down to what the model predicts.
+fn actions_and_markers(output: Str) -> Text {
+  var kept = ""
+  for line in output.lines() {
+    if line.contains("a.bt:") {
+      kept += line.first_bytes(1)
+    } else if line.is_empty() or line.starts_with("  Fielder:") {
+      kept += "{line}\n"
+    }
+  }
+
+  kept
+}
+
+test "random trees and timelines match a plain model" (seed: u64) with scenarios {
+  case = model.random_case(seed)
+  with_examples(() => {
+    write_file("a.bt", case.trees)
+    write_file("t", case.timeline)
+    result = run_command("run a.bt -t t")
+    expect result.stderr == "" and result.exit_code == 0
+    expect actions_and_markers(result.stdout) == case.expected
+  })
+}
+
+table Input | name: Str   | original: [u8] {
+  common    | "common.bt" | common
+  cover     | "cover.bt"  | cover
+  timeline  | "t"         | drive
+}
+
+// Changes one byte of a file, or cuts the file off there.
+test "damaged input is run or refused with a message" (
+  input: Input,
+  position: u16,
+  new_byte: Ascii?,
+) with scenarios {
+  var damaged = copy input.original
+  at = Int(position) % damaged.size
+  if new_byte is some(byte) { damaged[at] = byte } else { damaged.truncate(at) }
+  with_examples(() => {
+    write_file("t", drive)
+    write_file(input.name, damaged)
+    result = run_command("run common.bt cover.bt -t t --tree cover")
+    match result.exit_code {
+      0 => expect result.stdout.contains("\nUnvisited: ") and result.stderr == ""
+      1 => expect result.stdout == "" and result.stderr != ""
+      else => expect result == usage_error("--tree: `cover` isn't declared as a tree")
+    }
   })
 }
