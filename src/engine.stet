@@ -38,26 +38,28 @@ pub fn advance(tree: Tree, running: Int?, world: World) -> Turn {
   follow(tree, world, Event { node: leaf, change })
 }
 
-// Finds the branch that should take over from a running leaf. It goes down the active path, looking
-// at each child that's ahead of it, so an outer choice comes before an inner one.
+// Finds the branch that should take over from a running leaf. An outer choice overrules an inner
+// one.
 fn interrupter(tree: Tree, world: World, leaf: Int) -> Int? {
-  var at = 0
-  while at < leaf {
-    node = tree.nodes[at]
-    if leaf < node.end {
-      at += 1
-      continue
+  var found: Int? = none, child = leaf
+  while tree.nodes[child].parent is some(block) {
+    if tree.nodes[block].line.role is :interruptible_choice {
+      found = first_ready_branch(tree, world, block, child) else found
     }
 
-    is_interruptible =
-      node.parent is some(parent) and tree.nodes[parent].line.role is :interruptible_choice
-    if is_interruptible
-        and node.line.role is :when(condition)
-        and holds(condition, world.true_facts) {
-      return at
-    }
+    child = block
+  }
 
-    at = node.end
+  found
+}
+
+// Finds the first branch of a choice whose condition holds, among those above the current one.
+fn first_ready_branch(tree: Tree, world: World, choice: Int, current: Int) -> Int? {
+  var branch = choice + 1
+  while branch < current {
+    node = tree.nodes[branch]
+    if node.line.role is :when(condition) and holds(condition, world.true_facts) { return branch }
+    branch = node.end
   }
 
   none

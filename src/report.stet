@@ -98,7 +98,7 @@ pub fn Listing.summary(self, history: History) -> Text {
     }
   }
 
-  text + "Unvisited: {unvisited} of {@rows.size.with_noun("line", "lines")}\n"
+  text + "Unvisited: {unvisited.with_commas()} of {@rows.size.with_noun("line", "lines")}\n"
 }
 
 fn describe_visit(visit: Visit, step_count: Int) -> Text {

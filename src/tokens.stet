@@ -20,14 +20,14 @@ pub fn Name.problem(self, complaint: Str) -> Problem {
 // A name with its arguments, such as `throw(keeper)`.
 pub data Call { name: Name, arguments: List<Name> }
 
-pub type Tokens { file: Str, scanner: scan.Scanner, lines: scan.LineIndex }
+// `counted` is the place of the byte at `counted_offset`, so that no text is counted twice.
+pub type Tokens { scanner: scan.Scanner, counted: Place, counted_offset: Size = 0 }
 
 pub fn Tokens.new(source: Source) -> Tokens {
   text = source.text.trim_prefix("\u{feff}")
   Tokens {
-    file: source.name,
     scanner: scan.new(text, scan.Comments { line: "#" }),
-    lines: scan.LineIndex.new(text),
+    counted: Place { file: source.name, line: 1, column: 1 },
   }
 }
 
@@ -36,8 +36,17 @@ pub fn Tokens.is_at_end(edit self) -> Bool { @scanner.skip_to_token() is none }
 // Returns where the next token starts.
 pub fn Tokens.place(edit self) -> Place {
   _ = @scanner.skip_to_token()
-  position = @lines.position(@scanner.offset())
-  Place { file: @file, line: position.line, column: position.column }
+  for c in @scanner.text_since(@counted_offset).chars {
+    if c == '\n' {
+      @counted.line += 1
+      @counted.column = 1
+    } else {
+      @counted.column += 1
+    }
+  }
+
+  @counted_offset = @scanner.offset()
+  @counted
 }
 
 // Consumes a whole word if it comes next.

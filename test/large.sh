@@ -1,0 +1,51 @@
+#!/bin/sh
+# Runs the built program, $PROGRAM, on input that's far larger and deeper than designers write.
+set -eu
+
+expect_last_line() {
+  actual=$(tail -n 1 out)
+  [ "$actual" = "$1" ] || { echo "expected '$1', but got '$actual'"; exit 1; }
+}
+
+# Writes a timeline in which `go` succeeds in each of $1 steps.
+write_timeline() {
+  awk -v n="$1" 'BEGIN { for (i = 0; i < n; i++) print "step go succeeds" }' > timeline
+}
+
+# Each tree uses the next one twice, which gives 131,072 uses of the last.
+awk 'BEGIN {
+  print "action go  tree t17 { do go }"
+  for (i = 0; i < 17; i++) printf "tree t%d { use t%d  use t%d }\n", i, i + 1, i + 1
+}' > doubling.bt
+write_timeline 131072
+"$PROGRAM" run doubling.bt -t timeline --summary > out
+expect_last_line 'Unvisited: 0 of 393,215 lines'
+
+# One long sequence, which the timeline gets halfway through.
+awk 'BEGIN { print "action go  tree t {"; for (i = 0; i < 200000; i++) print "do go"; print "}" }' > long.bt
+write_timeline 100000
+"$PROGRAM" run long.bt -t timeline --summary > out
+expect_last_line 'Unvisited: 100,000 of 200,001 lines'
+
+# A chain of trees that each use the next.
+awk 'BEGIN {
+  print "action go  tree t3000 { do go }"
+  for (i = 0; i < 3000; i++) printf "tree t%d { use t%d }\n", i, i + 1
+}' > chain.bt
+write_timeline 1000
+"$PROGRAM" run chain.bt -t timeline --summary > out
+expect_last_line 'Unvisited: 0 of 3,002 lines'
+
+# Blocks that are nested too deeply for a recursive parser.
+awk 'BEGIN {
+  print "tree t {"
+  for (i = 0; i < 200000; i++) print "sequence {"
+  for (i = 0; i <= 200000; i++) print "}"
+}' > deep.bt
+"$PROGRAM" check deep.bt > out
+expect_last_line 'No mistakes in 1 tree, 0 actions and 0 facts.'
+
+# A generated file that's all on one line.
+tr '\n' ' ' < long.bt > one_line.bt
+"$PROGRAM" check one_line.bt > out
+expect_last_line 'No mistakes in 1 tree, 1 action and 0 facts.'
