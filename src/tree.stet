@@ -19,19 +19,57 @@ pub data Line { role: Role, label: Text, place: Place, depth: Int }
 // A node's descendants are the nodes after it and before `end`.
 pub data Node { line: Line, parent: Int?, end: Int }
 
-pub type Tree { pub readonly nodes: List<Node> }
+pub fn Node.is_leaf(self) -> Bool { @line.role is :action(_) | :wait(_) }
 
-// Links up an outline, in which each line is at most one deeper than the line before.
-pub fn Tree.of(take lines: List<Line>) -> Tree {
-  size = lines.size
-  var nodes = List<Node>(), open = List<Int>()
-  for at, line in take lines {
-    for closed in open.split_off(line.depth) { nodes[closed].end = at }
-    nodes.push(Node { line, parent: open.last(), end: size })
-    open.push(at)
+pub type Tree { pub readonly nodes: List<Node> }
+  where nodes.size > 0, every at, node in nodes { not node.is_leaf() or node.end == at + 1 }
+  claim is_nested(@nodes, @nodes.size)
+
+// The nodes' ranges nest, and a node's parent is the innermost one that it's inside.
+pub spec fn is_nested(nodes: [Node], size: Int) -> Bool {
+  (every at, node in nodes { at < node.end <= size })
+    and (every at, node in nodes {
+      if node.parent is some(parent) { 0 <= parent < at < nodes[parent].end }
+    })
+    and (every outer in 0..nodes.size {
+      every inner in outer + 1..nodes.size {
+        if inner < nodes[outer].end {
+          nodes[inner].end <= nodes[outer].end
+            and nodes[inner].parent is some(parent)
+            and outer <= parent
+        }
+      }
+    })
+}
+
+// Links up an outline, in which a line's parent is the last line before it that's less deep.
+pub fn Tree.of(lines: [Line]) -> Tree {
+  var nodes = List<Node>(), parent: Int? = none
+  for at, line in lines {
+    invariant nodes.size == at and is_nested(nodes, lines.size)
+    invariant is_innermost_open(nodes, lines.size, parent)
+
+    while parent is some(open) and nodes[open].line.depth >= line.depth {
+      invariant nodes.size == at and is_nested(nodes, lines.size)
+      invariant is_innermost_open(nodes, lines.size, parent)
+
+      nodes[open].end = at
+      parent = nodes[open].parent
+    }
+
+    nodes.push(Node { line, parent, end: lines.size })
+    parent = at
   }
 
   Tree { nodes }
+}
+
+// While a tree is built, a node reaches to the end until a later line closes it.
+spec fn is_innermost_open(nodes: [Node], size: Int, innermost: Int?) -> Bool {
+  (if innermost is some(open) { 0 <= open < nodes.size and nodes[open].end == size })
+    and every at, node in nodes {
+      node.end <= nodes.size or (node.end == size and innermost is some(open) and at <= open)
+    }
 }
 
 // Lists a node and the blocks around it, from the inside out.
