@@ -22,8 +22,50 @@ pub data Event { node: Int, change: Change }
 // What happened in a step, in order, and which action or wait is running after it.
 pub data Turn { events: List<Event>, running: Int? }
 
+// `branch` is above the one that `leaf` is in, in an interruptible choice, and its condition holds.
+spec fn outranks(tree: Tree, world: World, branch: Int, leaf: Int) -> Bool {
+  0 <= branch < tree.nodes.size
+    and tree.nodes[branch].parent is some(choice)
+    and tree.nodes[choice].line.role is :interruptible_choice
+    and tree.nodes[branch].end <= leaf < tree.nodes[choice].end
+    and is_ready(tree, world, branch)
+}
+
+spec fn is_ready(tree: Tree, world: World, branch: Int) -> Bool {
+  tree.nodes[branch].line.role is :when(condition) and holds(condition, world.true_facts)
+}
+
+spec fn is_outranked(tree: Tree, world: World, leaf: Int) -> Bool {
+  any branch in 0..leaf { outranks(tree, world, branch, leaf) }
+}
+
+// Of all such branches, the one that's first in the tree has the highest priority.
+spec fn takes_over(tree: Tree, world: World, branch: Int, leaf: Int) -> Bool {
+  outranks(tree, world, branch, leaf)
+    and every higher in 0..branch { not outranks(tree, world, higher, leaf) }
+}
+
 // If nothing is running, the tree starts from its top.
 pub fn advance(tree: Tree, running: Int?, world: World) -> Turn {
+  require if running is some(leaf) { 0 <= leaf < tree.nodes.size and tree.nodes[leaf].is_leaf() }
+
+  // The highest branch that outranks the running one is the first thing to start in this step.
+  claim if running is some(leaf) {
+    every branch in 0..leaf {
+      if takes_over(tree, world, branch, leaf) {
+        result.events.first_where(event => event.change is :started)
+          == Event { node: branch, change: :started }
+      }
+    }
+  }
+
+  // Nothing else cancels or interrupts anything.
+  claim every event in result.events {
+    if event.change is :canceled | :interrupted {
+      running is some(leaf) and is_outranked(tree, world, leaf)
+    }
+  }
+
   leaf = running else return follow(tree, world, attempt(tree, world, 0))
   ending = natural_end(tree, world, leaf)
   if interrupter(tree, world, leaf) is some(branch) {
@@ -41,8 +83,22 @@ pub fn advance(tree: Tree, running: Int?, world: World) -> Turn {
 // Finds the branch that should take over from a running leaf. An outer choice overrules an inner
 // one.
 fn interrupter(tree: Tree, world: World, leaf: Int) -> Int? {
+  require 0 <= leaf < tree.nodes.size
+  claim if result is some(branch) {
+    takes_over(tree, world, branch, leaf)
+  } else {
+    not is_outranked(tree, world, leaf)
+  }
+
   var found: Int? = none, child = leaf
   while tree.nodes[child].parent is some(block) {
+    invariant 0 <= child <= leaf < tree.nodes[child].end
+    invariant if found is some(branch) {
+      child < branch < leaf and outranks(tree, world, branch, leaf)
+    }
+
+    invariant every branch in child..(found else leaf) { not outranks(tree, world, branch, leaf) }
+
     if tree.nodes[block].line.role is :interruptible_choice {
       found = first_ready_branch(tree, world, block, child) else found
     }
@@ -55,8 +111,24 @@ fn interrupter(tree: Tree, world: World, leaf: Int) -> Int? {
 
 // Finds the first branch of a choice whose condition holds, among those above the current one.
 fn first_ready_branch(tree: Tree, world: World, choice: Int, current: Int) -> Int? {
+  require 0 <= current < tree.nodes.size and tree.nodes[current].parent == choice
+  claim if result is some(branch) {
+    choice < branch < current
+      and tree.nodes[branch].parent == choice
+      and is_ready(tree, world, branch)
+  }
+
+  claim every branch in choice + 1..(result else current) {
+    not (tree.nodes[branch].parent == choice and is_ready(tree, world, branch))
+  }
+
   var branch = choice + 1
   while branch < current {
+    invariant choice < branch <= current and tree.nodes[branch].parent == choice
+    invariant every earlier in choice + 1..branch {
+      not (tree.nodes[earlier].parent == choice and is_ready(tree, world, earlier))
+    }
+
     node = tree.nodes[branch]
     if node.line.role is :when(condition) and holds(condition, world.true_facts) { return branch }
     branch = node.end
@@ -67,6 +139,8 @@ fn first_ready_branch(tree: Tree, world: World, choice: Int, current: Int) -> In
 
 // Lists the blocks around a leaf that are left when `branch` takes over, from the inside out.
 fn interrupted_blocks(tree: Tree, leaf: Int, branch: Int) -> List<Event> {
+  claim every event in result { event.change is :interrupted }
+
   var events = List<Event>(), at = leaf
   while tree.nodes[at].parent is some(block) and block > branch {
     events.push(Event { node: block, change: :interrupted })
@@ -91,6 +165,11 @@ fn natural_end(tree: Tree, world: World, leaf: Int) -> Change? {
 
 // Plays out all that follows from an event, until something has to wait or the whole tree ends.
 fn follow(tree: Tree, world: World, first: Event) -> Turn {
+  claim result.events.size > 0 and result.events[0] == first
+  claim every at in 1..result.events.size {
+    result.events[at].change is not :canceled | :interrupted
+  }
+
   var events: List<Event> = [first], last = first
   while consequence(tree, world, last) is some(next) {
     events.push(next)
