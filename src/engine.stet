@@ -45,6 +45,43 @@ spec fn takes_over(tree: Tree, world: World, branch: Int, leaf: Int) -> Bool {
     and every higher in 0..branch { not outranks(tree, world, higher, leaf) }
 }
 
+// The timeline gives an outcome for this action, or this wait's condition holds.
+spec fn is_finished(tree: Tree, world: World, leaf: Int) -> Bool {
+  match tree.nodes[leaf].line.role {
+    :action(action) => world.outcomes.has(action)
+    :wait(condition) => holds(condition, world.true_facts)
+    else => false
+  }
+}
+
+spec fn is_leaf(tree: Tree, at: Int) -> Bool {
+  0 <= at < tree.nodes.size and tree.nodes[at].is_leaf()
+}
+
+// The action or wait that an event starts, if any.
+spec fn leaf_started_by(tree: Tree, event: Event) -> Int? {
+  if event.change is :started and is_leaf(tree, event.node) { event.node } else { none }
+}
+
+// If an action or a wait is going on, the next event has to end it. If not, it can't end one.
+spec fn may_come_next(tree: Tree, going_on: Int?, event: Event) -> Bool {
+  if going_on is some(leaf) {
+    event.node == leaf and event.change is :succeeded | :failed | :canceled
+  } else {
+    event.change is :started or not is_leaf(tree, event.node)
+  }
+}
+
+// Every start of an action or a wait has one ending, apart from the one that's left running.
+spec fn is_paired(tree: Tree, running_before: Int?, turn: Turn) -> Bool {
+  last = turn.events.last() else return turn.running == running_before
+  may_come_next(tree, running_before, turn.events[0])
+    and (every at in 1..turn.events.size {
+      may_come_next(tree, leaf_started_by(tree, turn.events[at - 1]), turn.events[at])
+    })
+    and turn.running == leaf_started_by(tree, last)
+}
+
 // If nothing is running, the tree starts from its top.
 pub fn advance(tree: Tree, running: Int?, world: World) -> Turn {
   require if running is some(leaf) { 0 <= leaf < tree.nodes.size and tree.nodes[leaf].is_leaf() }
@@ -65,6 +102,20 @@ pub fn advance(tree: Tree, running: Int?, world: World) -> Turn {
       running is some(leaf) and is_outranked(tree, world, leaf)
     }
   }
+
+  // What was running is canceled if it's outranked and unfinished, once, before all else.
+  claim if running is some(leaf)
+      and is_outranked(tree, world, leaf)
+      and not is_finished(tree, world, leaf) {
+    result.events.first() == Event { node: leaf, change: :canceled }
+  }
+
+  claim every at, event in result.events {
+    if event.change is :canceled { at == 0 and not is_finished(tree, world, event.node) }
+  }
+
+  // Whatever the reason, no action ends twice or is dropped without ending.
+  claim is_paired(tree, running, result)
 
   leaf = running else return follow(tree, world, attempt(tree, world, 0))
   ending = natural_end(tree, world, leaf)
@@ -139,7 +190,10 @@ fn first_ready_branch(tree: Tree, world: World, choice: Int, current: Int) -> In
 
 // Lists the blocks around a leaf that are left when `branch` takes over, from the inside out.
 fn interrupted_blocks(tree: Tree, leaf: Int, branch: Int) -> List<Event> {
-  claim every event in result { event.change is :interrupted }
+  require 0 <= leaf < tree.nodes.size
+  claim every event in result {
+    event.change is :interrupted and not is_leaf(tree, event.node)
+  }
 
   var events = List<Event>(), at = leaf
   while tree.nodes[at].parent is some(block) and block > branch {
@@ -163,15 +217,28 @@ fn natural_end(tree: Tree, world: World, leaf: Int) -> Change? {
   }
 }
 
+// What `follow` keeps true of any two events in a row.
+spec fn leads_to(tree: Tree, event: Event, next: Event) -> Bool {
+  next.change is not :canceled | :interrupted
+    and may_come_next(tree, leaf_started_by(tree, event), next)
+}
+
 // Plays out all that follows from an event, until something has to wait or the whole tree ends.
 fn follow(tree: Tree, world: World, first: Event) -> Turn {
+  require 0 <= first.node < tree.nodes.size
   claim result.events.size > 0 and result.events[0] == first
   claim every at in 1..result.events.size {
-    result.events[at].change is not :canceled | :interrupted
+    leads_to(tree, result.events[at - 1], result.events[at])
   }
+
+  claim result.running == leaf_started_by(tree, result.events[result.events.size - 1])
 
   var events: List<Event> = [first], last = first
   while consequence(tree, world, last) is some(next) {
+    invariant events.size > 0 and events[0] == first and events.last() == last
+    invariant 0 <= last.node < tree.nodes.size
+    invariant every at in 1..events.size { leads_to(tree, events[at - 1], events[at]) }
+
     events.push(next)
     last = next
   }
