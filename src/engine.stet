@@ -82,6 +82,32 @@ spec fn is_paired(tree: Tree, running_before: Int?, turn: Turn) -> Bool {
     and turn.running == leaf_started_by(tree, last)
 }
 
+spec fn is_sequence(tree: Tree, at: Int) -> Bool {
+  0 <= at < tree.nodes.size and tree.nodes[at].line.role is :in_order | :when(_)
+}
+
+// Returns the child that's due in a sequence after an event, or the sequence's `end` if it has no
+// more. That's none unless the event starts the sequence or is the success of one of its children.
+spec fn due_child(tree: Tree, sequence: Int, event: Event) -> Int? {
+  if not 0 <= event.node < tree.nodes.size { return none }
+  if event.node == sequence and event.change is :started { return sequence + 1 }
+  node = tree.nodes[event.node]
+  if node.parent == sequence and event.change is :succeeded { node.end } else { none }
+}
+
+// A sequence's child only starts when it's due, and the sequence only succeeds after its last one.
+spec fn keeps_order(tree: Tree, previous: Event?, event: Event) -> Bool {
+  if not 0 <= event.node < tree.nodes.size { return false }
+  node = tree.nodes[event.node]
+  if event.change is :started and node.parent is some(sequence) and is_sequence(tree, sequence) {
+    return previous is some(cause) and due_child(tree, sequence, cause) == event.node
+  }
+
+  if event.change is :succeeded and is_sequence(tree, event.node) {
+    previous is some(cause) and due_child(tree, event.node, cause) == node.end
+  }
+}
+
 // If nothing is running, the tree starts from its top.
 pub fn advance(tree: Tree, running: Int?, world: World) -> Turn {
   require if running is some(leaf) { 0 <= leaf < tree.nodes.size and tree.nodes[leaf].is_leaf() }
@@ -116,6 +142,18 @@ pub fn advance(tree: Tree, running: Int?, world: World) -> Turn {
 
   // Whatever the reason, no action ends twice or is dropped without ending.
   claim is_paired(tree, running, result)
+
+  // Unless it's outranked, a fielder carries on where it was, and never goes back.
+  claim if running is some(leaf) and not is_outranked(tree, world, leaf) {
+    result.events.is_empty() == not is_finished(tree, world, leaf)
+      and every event in result.events {
+        if event.change is :started { event.node > leaf }
+      }
+  }
+
+  claim every at, event in result.events { keeps_order(tree, result.events.get(at - 1), event) }
+
+  claim terminates
 
   leaf = running else return follow(tree, world, attempt(tree, world, 0))
   ending = natural_end(tree, world, leaf)
@@ -192,7 +230,7 @@ fn first_ready_branch(tree: Tree, world: World, choice: Int, current: Int) -> In
 fn interrupted_blocks(tree: Tree, leaf: Int, branch: Int) -> List<Event> {
   require 0 <= leaf < tree.nodes.size
   claim every event in result {
-    event.change is :interrupted and not is_leaf(tree, event.node)
+    event.change is :interrupted and 0 <= event.node < leaf and not is_leaf(tree, event.node)
   }
 
   var events = List<Event>(), at = leaf
@@ -221,6 +259,16 @@ fn natural_end(tree: Tree, world: World, leaf: Int) -> Change? {
 spec fn leads_to(tree: Tree, event: Event, next: Event) -> Bool {
   next.change is not :canceled | :interrupted
     and may_come_next(tree, leaf_started_by(tree, event), next)
+    and keeps_order(tree, event, next)
+}
+
+// How far down the tree the fielder has got after an event. Within `follow`, it never moves up.
+spec fn frontier(tree: Tree, event: Event) -> Int {
+  if event.change is :started or not 0 <= event.node < tree.nodes.size {
+    event.node
+  } else {
+    tree.nodes[event.node].end
+  }
 }
 
 // Plays out all that follows from an event, until something has to wait or the whole tree ends.
@@ -232,12 +280,18 @@ fn follow(tree: Tree, world: World, first: Event) -> Turn {
   }
 
   claim result.running == leaf_started_by(tree, result.events[result.events.size - 1])
+  claim every event in result.events { frontier(tree, event) >= frontier(tree, first) }
 
   var events: List<Event> = [first], last = first
   while consequence(tree, world, last) is some(next) {
     invariant events.size > 0 and events[0] == first and events.last() == last
     invariant 0 <= last.node < tree.nodes.size
     invariant every at in 1..events.size { leads_to(tree, events[at - 1], events[at]) }
+    invariant every event in events { frontier(tree, event) >= frontier(tree, first) }
+    decreases (
+      tree.nodes.size - frontier(tree, last),
+      if last.change is :started { 0 } else { last.node + 1 },
+    )
 
     events.push(next)
     last = next

@@ -15,8 +15,22 @@ pub fn History.new(node_count: Size) -> History {
 
 // Adds the next step.
 pub fn History.record(edit self, events: [Event]) {
+  // A node stays unvisited for just as long as it's never started.
+  claim @visits.size == (old @visits).size
+  claim every node in 0..@visits.size {
+    @is_unvisited(node)
+      == ((old self).is_unvisited(node) and not events.has(Event { node, change: :started }))
+  }
+
   @step_count += 1
-  for event in events {
+  for at, event in events {
+    invariant @visits.size == (old @visits).size
+    invariant every node in 0..@visits.size {
+      @is_unvisited(node)
+        == ((old self).is_unvisited(node)
+          and not events[..at].has(Event { node, change: :started }))
+    }
+
     match event.change {
       :started => @visits[event.node].push(Visit { first_step: @step_count })
       :passed_over => {}
