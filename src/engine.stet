@@ -2,6 +2,8 @@
 //
 // A fielder does one thing at a time, so all of its progress is which action or wait is running.
 // The blocks around that node are the active path, and each of them is at the child on that path.
+part rules
+
 import ./conditions { holds }
 import ./timeline { Outcome }
 import ./tree { Tree }
@@ -21,92 +23,6 @@ pub data Event { node: Int, change: Change }
 
 // What happened in a step, in order, and which action or wait is running after it.
 pub data Turn { events: List<Event>, running: Int? }
-
-// `branch` is above the one that `leaf` is in, in an interruptible choice, and its condition holds.
-spec fn outranks(tree: Tree, world: World, branch: Int, leaf: Int) -> Bool {
-  0 <= branch < tree.nodes.size
-    and tree.nodes[branch].parent is some(choice)
-    and tree.nodes[choice].line.role is :interruptible_choice
-    and tree.nodes[branch].end <= leaf < tree.nodes[choice].end
-    and is_ready(tree, world, branch)
-}
-
-spec fn is_ready(tree: Tree, world: World, branch: Int) -> Bool {
-  tree.nodes[branch].line.role is :when(condition) and holds(condition, world.true_facts)
-}
-
-spec fn is_outranked(tree: Tree, world: World, leaf: Int) -> Bool {
-  any branch in 0..leaf { outranks(tree, world, branch, leaf) }
-}
-
-// Of all such branches, the one that's first in the tree has the highest priority.
-spec fn takes_over(tree: Tree, world: World, branch: Int, leaf: Int) -> Bool {
-  outranks(tree, world, branch, leaf)
-    and every higher in 0..branch { not outranks(tree, world, higher, leaf) }
-}
-
-// The timeline gives an outcome for this action, or this wait's condition holds.
-spec fn is_finished(tree: Tree, world: World, leaf: Int) -> Bool {
-  match tree.nodes[leaf].line.role {
-    :action(action) => world.outcomes.has(action)
-    :wait(condition) => holds(condition, world.true_facts)
-    else => false
-  }
-}
-
-spec fn is_leaf(tree: Tree, at: Int) -> Bool {
-  0 <= at < tree.nodes.size and tree.nodes[at].is_leaf()
-}
-
-// The action or wait that an event starts, if any.
-spec fn leaf_started_by(tree: Tree, event: Event) -> Int? {
-  if event.change is :started and is_leaf(tree, event.node) { event.node } else { none }
-}
-
-// If an action or a wait is going on, the next event has to end it. If not, it can't end one.
-spec fn may_come_next(tree: Tree, going_on: Int?, event: Event) -> Bool {
-  if going_on is some(leaf) {
-    event.node == leaf and event.change is :succeeded | :failed | :canceled
-  } else {
-    event.change is :started or not is_leaf(tree, event.node)
-  }
-}
-
-// Every start of an action or a wait has one ending, apart from the one that's left running.
-spec fn is_paired(tree: Tree, running_before: Int?, turn: Turn) -> Bool {
-  last = turn.events.last() else return turn.running == running_before
-  may_come_next(tree, running_before, turn.events[0])
-    and (every at in 1..turn.events.size {
-      may_come_next(tree, leaf_started_by(tree, turn.events[at - 1]), turn.events[at])
-    })
-    and turn.running == leaf_started_by(tree, last)
-}
-
-spec fn is_sequence(tree: Tree, at: Int) -> Bool {
-  0 <= at < tree.nodes.size and tree.nodes[at].line.role is :in_order | :when(_)
-}
-
-// Returns the child that's due in a sequence after an event, or the sequence's `end` if it has no
-// more. That's none unless the event starts the sequence or is the success of one of its children.
-spec fn due_child(tree: Tree, sequence: Int, event: Event) -> Int? {
-  if not 0 <= event.node < tree.nodes.size { return none }
-  if event.node == sequence and event.change is :started { return sequence + 1 }
-  node = tree.nodes[event.node]
-  if node.parent == sequence and event.change is :succeeded { node.end } else { none }
-}
-
-// A sequence's child only starts when it's due, and the sequence only succeeds after its last one.
-spec fn keeps_order(tree: Tree, previous: Event?, event: Event) -> Bool {
-  if not 0 <= event.node < tree.nodes.size { return false }
-  node = tree.nodes[event.node]
-  if event.change is :started and node.parent is some(sequence) and is_sequence(tree, sequence) {
-    return previous is some(cause) and due_child(tree, sequence, cause) == event.node
-  }
-
-  if event.change is :succeeded and is_sequence(tree, event.node) {
-    previous is some(cause) and due_child(tree, event.node, cause) == node.end
-  }
-}
 
 // If nothing is running, the tree starts from its top.
 pub fn advance(tree: Tree, running: Int?, world: World) -> Turn {
