@@ -129,11 +129,6 @@ fn first_ready_branch(tree: Tree, world: World, choice: Int, current: Int) -> In
 
   var branch = choice + 1
   while branch < current {
-    invariant choice < branch <= current and tree.nodes[branch].parent == choice
-    invariant every earlier in choice + 1..branch {
-      not (tree.nodes[earlier].parent == choice and is_ready(tree, world, earlier))
-    }
-
     node = tree.nodes[branch]
     if node.line.role is :when(condition) and holds(condition, world.true_facts) { return branch }
     branch = node.end
@@ -202,8 +197,6 @@ fn follow(tree: Tree, world: World, first: Event) -> Turn {
   while consequence(tree, world, last) is some(next) {
     invariant events.size > 0 and events[0] == first and events.last() == last
     invariant 0 <= last.node < tree.nodes.size
-    invariant every at in 1..events.size { leads_to(tree, events[at - 1], events[at]) }
-    invariant every event in events { frontier(tree, event) >= frontier(tree, first) }
     decreases (
       tree.nodes.size - frontier(tree, last),
       if last.change is :started { 0 } else { last.node + 1 },

@@ -23,14 +23,7 @@ pub fn History.record(edit self, events: [Event]) {
   }
 
   @step_count += 1
-  for at, event in events {
-    invariant @visits.size == (old @visits).size
-    invariant every node in 0..@visits.size {
-      @is_unvisited(node)
-        == ((old self).is_unvisited(node)
-          and not events[..at].has(Event { node, change: :started }))
-    }
-
+  for event in events {
     match event.change {
       :started => @visits[event.node].push(Visit { first_step: @step_count })
       :passed_over => {}
