@@ -12,3 +12,17 @@
 4. Each use of a shared tree has its own progress and its own arguments.
 5. Files with a wrong argument, an unknown name or a tree that uses itself are refused before anything runs.
 6. A line is marked unvisited only if it never ran, and every line that never ran is marked.
+
+## Other rules
+- When the whole tree ends, it starts again from its top in the next step.
+- An interrupted branch loses its progress, and starts from its top the next time.
+- If nested interruptible choices could both switch in one step, the outer one does.
+- An outcome for an action that wasn't already running is listed as ignored in its step, and isn't kept for later. It isn't a mistake, so one timeline can serve several trees.
+- A step can't give the same fact or action twice, and a timeline needs at least one step.
+- An action that's running when the timeline ends is shown as still running, and isn't canceled.
+- An empty block succeeds at once, but a choice needs at least one branch.
+- A `when` whose condition was only ever false counts as unvisited.
+- `not` binds tightest, then `and`, then `or`. A condition that's nested 1,000 deep or more is refused.
+- Names are ASCII letters, digits and `_`, and aren't keywords. Kinds, facts, actions and trees can't share a name, and a parameter can't be named like a value.
+- The printed tree has one row for each statement, with its arguments filled in, and no comments or braces.
+- Expansion has no limit but memory, and trees that each use the next one twice double in size at each level. `check` doesn't expand.
