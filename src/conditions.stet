@@ -56,7 +56,19 @@ pub fn fill_in(condition: Condition<Call>, spell: fn(Call) -> Text) -> Condition
   }
 }
 
+// What a condition means. Claims use this and not `holds`, so that a slip there can't change them.
+pub spec fn is_true(condition: Condition<Text>, true_facts: Set<Text>) -> Bool {
+  match condition {
+    :fact(fact) => true_facts.has(fact)
+    :negation(inner) => not is_true(inner, true_facts)
+    :all_of(parts) => every part in parts { is_true(part, true_facts) }
+    :any_of(parts) => any part in parts { is_true(part, true_facts) }
+  }
+}
+
 pub fn holds(condition: Condition<Text>, true_facts: Set<Text>) -> Bool {
+  claim result == is_true(condition, true_facts)
+
   match condition {
     :fact(fact) => true_facts.has(fact)
     :negation(inner) => not holds(inner, true_facts)

@@ -11,7 +11,8 @@ spec fn outranks(tree: Tree, world: World, branch: Int, leaf: Int) -> Bool {
 }
 
 spec fn is_ready(tree: Tree, world: World, branch: Int) -> Bool {
-  tree.nodes[branch].line.role is :when(condition) and holds(condition, world.true_facts)
+  tree.nodes[branch].line.role is :when(condition)
+    and conditions.is_true(condition, world.true_facts)
 }
 
 spec fn is_outranked(tree: Tree, world: World, leaf: Int) -> Bool {
@@ -28,7 +29,7 @@ spec fn takes_over(tree: Tree, world: World, branch: Int, leaf: Int) -> Bool {
 spec fn is_finished(tree: Tree, world: World, leaf: Int) -> Bool {
   match tree.nodes[leaf].line.role {
     :action(action) => world.outcomes.has(action)
-    :wait(condition) => holds(condition, world.true_facts)
+    :wait(condition) => conditions.is_true(condition, world.true_facts)
     else => false
   }
 }
