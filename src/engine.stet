@@ -28,6 +28,33 @@ pub data Turn { events: List<Event>, running: Int? }
 pub fn advance(tree: Tree, running: Int?, world: World) -> Turn {
   require if running is some(leaf) { 0 <= leaf < tree.nodes.size and tree.nodes[leaf].is_leaf() }
 
+  // An idle tree starts from its top, and a step only stops to wait, or at the end of the tree.
+  claim if running is none and not is_ruled_out(tree, world, 0) {
+    result.events.first() == Event { node: 0, change: :started }
+  }
+
+  claim if result.running is none {
+    result.events.last() is some(last) and ends_the_tree(tree, last)
+  }
+
+  claim if result.running is some(leaf) and tree.nodes[leaf].line.role is :wait(_) {
+    not is_finished(tree, world, leaf)
+  }
+
+  // A `when` starts only if its condition holds, and a wait only succeeds if its own does.
+  claim every event in result.events { obeys_condition(tree, world, event) }
+
+  // A running action ends with the outcome that it's given, and no other action ends by itself.
+  claim if running is some(leaf) and is_finished(tree, world, leaf) {
+    result.events.first() == Event { node: leaf, change: given_ending(tree, world, leaf) }
+  }
+
+  claim every at, event in result.events {
+    if is_action(tree, event.node) and event.change is :succeeded | :failed {
+      at == 0 and running == event.node and is_finished(tree, world, event.node)
+    }
+  }
+
   // The highest branch that outranks the running one is the first thing to start in this step.
   claim if running is some(leaf) {
     every branch in 0..leaf {
@@ -167,10 +194,12 @@ fn natural_end(tree: Tree, world: World, leaf: Int) -> Change? {
 }
 
 // What `follow` keeps true of any two events in a row.
-spec fn leads_to(tree: Tree, event: Event, next: Event) -> Bool {
+spec fn leads_to(tree: Tree, world: World, event: Event, next: Event) -> Bool {
   next.change is not :canceled | :interrupted
     and may_come_next(tree, leaf_started_by(tree, event), next)
     and keeps_order(tree, event, next)
+    and obeys_condition(tree, world, next)
+    and (next.change is :started or not is_action(tree, next.node))
 }
 
 // How far down the tree the fielder has got after an event. Within `follow`, it never moves up.
@@ -185,13 +214,19 @@ spec fn frontier(tree: Tree, event: Event) -> Int {
 // Plays out all that follows from an event, until something has to wait or the whole tree ends.
 fn follow(tree: Tree, world: World, first: Event) -> Turn {
   require 0 <= first.node < tree.nodes.size
+  proved require first.change is not :canceled | :interrupted
   claim result.events.size > 0 and result.events[0] == first
   claim every at in 1..result.events.size {
-    leads_to(tree, result.events[at - 1], result.events[at])
+    leads_to(tree, world, result.events[at - 1], result.events[at])
   }
 
   claim result.running == leaf_started_by(tree, result.events[result.events.size - 1])
   claim every event in result.events { frontier(tree, event) >= frontier(tree, first) }
+  claim if result.running is some(leaf) {
+    is_action(tree, leaf) or not is_finished(tree, world, leaf)
+  } else {
+    ends_the_tree(tree, result.events[result.events.size - 1])
+  }
 
   var events: List<Event> = [first], last = first
   while consequence(tree, world, last) is some(next) {

@@ -15,6 +15,24 @@ spec fn is_ready(tree: Tree, world: World, branch: Int) -> Bool {
     and conditions.is_true(condition, world.true_facts)
 }
 
+spec fn is_ruled_out(tree: Tree, world: World, at: Int) -> Bool {
+  tree.nodes[at].line.role is :when(_) and not is_ready(tree, world, at)
+}
+
+// Only a `when` whose condition is false is passed over, and that one never starts. A wait never
+// fails, and only succeeds if its condition holds.
+spec fn obeys_condition(tree: Tree, world: World, event: Event) -> Bool {
+  if not 0 <= event.node < tree.nodes.size { return false }
+  is_wait = tree.nodes[event.node].line.role is :wait(_)
+  match event.change {
+    :started => not is_ruled_out(tree, world, event.node)
+    :passed_over => is_ruled_out(tree, world, event.node)
+    :succeeded => not is_wait or is_finished(tree, world, event.node)
+    :failed => not is_wait
+    :canceled | :interrupted => true
+  }
+}
+
 spec fn is_outranked(tree: Tree, world: World, leaf: Int) -> Bool {
   any branch in 0..leaf { outranks(tree, world, branch, leaf) }
 }
@@ -32,6 +50,25 @@ spec fn is_finished(tree: Tree, world: World, leaf: Int) -> Bool {
     :wait(condition) => conditions.is_true(condition, world.true_facts)
     else => false
   }
+}
+
+// How a leaf that's finished has to end.
+spec fn given_ending(tree: Tree, world: World, leaf: Int) -> Change {
+  if tree.nodes[leaf].line.role is :action(action) and world.outcomes.get(action) is some(:failed) {
+    :failed
+  } else {
+    :succeeded
+  }
+}
+
+spec fn ends_the_tree(tree: Tree, event: Event) -> Bool {
+  0 <= event.node < tree.nodes.size
+    and tree.nodes[event.node].parent is none
+    and event.change is :succeeded | :failed | :passed_over
+}
+
+spec fn is_action(tree: Tree, at: Int) -> Bool {
+  0 <= at < tree.nodes.size and tree.nodes[at].line.role is :action(_)
 }
 
 spec fn is_leaf(tree: Tree, at: Int) -> Bool {
