@@ -83,6 +83,18 @@ pub fn advance(tree: Tree, running: Int?, world: World) -> Turn {
     if event.change is :canceled { at == 0 and not is_finished(tree, world, event.node) }
   }
 
+  // The blocks that are interrupted are just those between the choice and what was running.
+  claim if running is some(leaf) {
+    every branch in 0..leaf {
+      if takes_over(tree, world, branch, leaf) {
+        every block in 0..tree.nodes.size {
+          result.events.has(Event { node: block, change: :interrupted })
+            == (branch < block < leaf < tree.nodes[block].end)
+        }
+      }
+    }
+  }
+
   // Whatever the reason, no action ends twice or is dropped without ending.
   claim is_paired(tree, running, result)
 
@@ -95,6 +107,14 @@ pub fn advance(tree: Tree, running: Int?, world: World) -> Turn {
   }
 
   claim every at, event in result.events { keeps_order(tree, result.events.get(at - 1), event) }
+
+  // A choice tries its branches in order, apart from the one start with which a branch takes over.
+  claim every at, event in result.events {
+    keeps_priority(tree, result.events.get(at - 1), event)
+      or (running is some(leaf)
+        and takes_over(tree, world, event.node, leaf)
+        and result.events.find_where(one => one.change is :started) == at)
+  }
 
   claim terminates
 
@@ -171,8 +191,19 @@ fn interrupted_blocks(tree: Tree, leaf: Int, branch: Int) -> List<Event> {
     event.change is :interrupted and 0 <= event.node < leaf and not is_leaf(tree, event.node)
   }
 
+  claim every block in 0..tree.nodes.size {
+    result.has(Event { node: block, change: :interrupted })
+      == (branch < block < leaf < tree.nodes[block].end)
+  }
+
   var events = List<Event>(), at = leaf
   while tree.nodes[at].parent is some(block) and block > branch {
+    invariant 0 <= at <= leaf < tree.nodes[at].end
+    invariant every inner in 0..tree.nodes.size {
+      events.has(Event { node: inner, change: :interrupted })
+        == (branch < inner and at <= inner < leaf < tree.nodes[inner].end)
+    }
+
     events.push(Event { node: block, change: :interrupted })
     at = block
   }
@@ -198,6 +229,7 @@ spec fn leads_to(tree: Tree, world: World, event: Event, next: Event) -> Bool {
   next.change is not :canceled | :interrupted
     and may_come_next(tree, leaf_started_by(tree, event), next)
     and keeps_order(tree, event, next)
+    and keeps_priority(tree, event, next)
     and obeys_condition(tree, world, next)
     and (next.change is :started or not is_action(tree, next.node))
 }

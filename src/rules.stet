@@ -112,15 +112,58 @@ spec fn due_child(tree: Tree, sequence: Int, event: Event) -> Int? {
   if node.parent == sequence and event.change is :succeeded { node.end } else { none }
 }
 
-// A sequence's child only starts when it's due, and the sequence only succeeds after its last one.
+// A sequence's child is only tried when it's due. The sequence only succeeds after its last child,
+// and only fails straight after one of them.
 spec fn keeps_order(tree: Tree, previous: Event?, event: Event) -> Bool {
   if not 0 <= event.node < tree.nodes.size { return false }
   node = tree.nodes[event.node]
-  if event.change is :started and node.parent is some(sequence) and is_sequence(tree, sequence) {
+  if is_try(event) and node.parent is some(sequence) and is_sequence(tree, sequence) {
     return previous is some(cause) and due_child(tree, sequence, cause) == event.node
+  }
+
+  if event.change is :failed and is_sequence(tree, event.node) {
+    return previous is some(cause) and is_of_child(tree, event.node, cause) and is_failure(cause)
   }
 
   if event.change is :succeeded and is_sequence(tree, event.node) {
     previous is some(cause) and due_child(tree, event.node, cause) == node.end
+  }
+}
+
+spec fn is_try(event: Event) -> Bool { event.change is :started | :passed_over }
+
+spec fn is_failure(event: Event) -> Bool { event.change is :failed | :passed_over }
+
+spec fn is_of_child(tree: Tree, block: Int, event: Event) -> Bool {
+  0 <= event.node < tree.nodes.size and tree.nodes[event.node].parent == block
+}
+
+spec fn is_choice(tree: Tree, at: Int) -> Bool {
+  0 <= at < tree.nodes.size and tree.nodes[at].line.role is :choice | :interruptible_choice
+}
+
+// Returns the branch that's due in a choice after an event, or the choice's `end` if it has no
+// more. That's none unless the event starts the choice or is the failure of one of its branches.
+spec fn due_branch(tree: Tree, choice: Int, event: Event) -> Int? {
+  if event.node == choice and event.change is :started { return choice + 1 }
+  if is_of_child(tree, choice, event) and is_failure(event) { return tree.nodes[event.node].end }
+  none
+}
+
+// A choice's branch is only tried when it's due. The choice only fails after its last branch, and
+// only succeeds straight after one of them, unless it has none, which the parser refuses.
+spec fn keeps_priority(tree: Tree, previous: Event?, event: Event) -> Bool {
+  if not 0 <= event.node < tree.nodes.size { return false }
+  node = tree.nodes[event.node]
+  if is_try(event) and node.parent is some(choice) and is_choice(tree, choice) {
+    return previous is some(cause) and due_branch(tree, choice, cause) == event.node
+  }
+
+  if event.change is :failed and is_choice(tree, event.node) {
+    return previous is some(cause) and due_branch(tree, event.node, cause) == node.end
+  }
+
+  if event.change is :succeeded and is_choice(tree, event.node) and node.end > event.node + 1 {
+    previous is some(cause) and is_of_child(tree, event.node, cause) and cause.change is :succeeded
   }
 }
