@@ -311,10 +311,24 @@ fn attempt(tree: Tree, world: World, at: Int) -> Event {
 // A fielder partway through a timeline.
 pub type Fielder { pub readonly world: World = World {}, pub readonly running: Int? = none }
 
-pub fn Fielder.new() -> Fielder { Fielder {} }
+pub fn Fielder.new() -> Fielder {
+  claim result.running is none and result.world.true_facts.is_empty()
 
-// Returns what happened. Facts last until they're changed, but an outcome is only for its own step.
+  Fielder {}
+}
+
+// Returns what happened.
 pub fn Fielder.take_step(edit self, tree: Tree, step: timeline.Step) -> List<Event> {
+  // Facts last until they're changed, but an outcome is only for its own step.
+  claim every fact: Text {
+    @world.true_facts.has(fact) == (step.facts.get(fact) else (old @world).true_facts.has(fact))
+  }
+
+  claim @world.outcomes == step.outcomes
+
+  // It goes on from where the last step left it, so all that `advance` claims is true of the step.
+  claim advance(tree, old @running, @world) == Turn { events: result, running: @running }
+
   for fact, is_true in step.facts {
     if is_true { @world.true_facts.add(fact) } else { _ = @world.true_facts.swap_remove(fact) }
   }
