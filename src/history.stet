@@ -10,6 +10,9 @@ pub data Ending { step: Int, change: Change }
 pub type History { pub readonly visits: List<List<Visit>>, pub readonly step_count: Int = 0 }
 
 pub fn History.new(node_count: Size) -> History {
+  claim result.step_count == 0 and result.visits.size == node_count
+  claim every visits in result.visits { visits.is_empty() }
+
   History { visits: List.filled(node_count, List<Visit>()) }
 }
 
@@ -22,18 +25,55 @@ pub fn History.record(edit self, events: [Event]) {
       == ((old self).is_unvisited(node) and not events.has(Event { node, change: :started }))
   }
 
+  // Each start and each ending is added under its own node with this step's number, and no more.
+  claim @step_count == old @step_count + 1
+  claim every node in 0..@visits.size {
+    adds(@visits[node], (old @visits)[node], events, node, @step_count)
+  }
+
   @step_count += 1
-  for event in events {
+  for at, event in events {
+    invariant @visits.size == (old @visits).size
+    invariant every node in 0..@visits.size {
+      adds(@visits[node], (old @visits)[node], events[..at], node, @step_count)
+    }
+
     match event.change {
       :started => @visits[event.node].push(Visit { first_step: @step_count })
       :passed_over => {}
       :succeeded | :failed | :canceled | :interrupted => {
+        spec before = @visits
         edit visit = @visits[event.node].last() else panic("a node ended without starting")
         if visit.ending is not none { panic("a node ended twice") }
         visit.ending = Ending { step: @step_count, change: event.change }
+        proof ends_the_last(before[event.node], @visits[event.node], @step_count, event.change)
       }
     }
   }
+}
+
+spec fn adds(after: [Visit], before: [Visit], events: [Event], node: Int, step: Int) -> Bool {
+  starts = events.filter(event => event.node == node and event.change is :started)
+  ends = events.filter(event => event.node == node and event.change is not :started | :passed_over)
+  first_steps(after) == first_steps(before) + starts.map(_ => step)
+    and endings(after) == endings(before) + ends.map(event => (step, event.change))
+}
+
+spec fn first_steps(visits: [Visit]) -> [Int] { visits.map(visit => visit.first_step) }
+
+spec fn endings(visits: [Visit]) -> [(Int, Change)] {
+  visits.flat_map(visit => if visit.ending is some(end) { [(end.step, end.change)] } else { [] })
+}
+
+proof fn ends_the_last(before: [Visit], after: [Visit], step: Int, change: Change) {
+  require after.size == before.size > 0 and after[..after.size - 1] == before[..after.size - 1]
+  require before[after.size - 1].ending is none
+  require after[after.size - 1].ending is some(end) and end.step == step and end.change == change
+  claim endings(after) == endings(before) + [(step, change)]
+
+  last = after.size - 1
+  prove before == before[..last] + [before[last]]
+  prove after == before[..last] + [after[last]]
 }
 
 pub fn History.is_unvisited(self, node: Int) -> Bool { @visits[node].is_empty() }
