@@ -44,14 +44,25 @@ pub spec fn is_nested(nodes: [Node], size: Int) -> Bool {
 
 // Links up an outline, in which a line's parent is the last line before it that's less deep.
 pub fn Tree.of(lines: [Line]) -> Tree {
+  claim holds_lines(result.nodes, lines)
+
+  // Inside a node are all the deeper lines that directly follow it, and no others.
+  claim follows_depths(result.nodes)
+
   var nodes = List<Node>(), parent: Int? = none
   for at, line in lines {
     invariant nodes.size == at and is_nested(nodes, lines.size)
     invariant is_innermost_open(nodes, lines.size, parent)
+    invariant holds_lines(nodes, lines[..at]) and follows_depths(nodes)
+    invariant parent == if at == 0 { none } else { at - 1 }
 
     while parent is some(open) and nodes[open].line.depth >= line.depth {
       invariant nodes.size == at and is_nested(nodes, lines.size)
       invariant is_innermost_open(nodes, lines.size, parent)
+      invariant holds_lines(nodes, lines[..at]) and follows_depths(nodes)
+      invariant every node in nodes {
+        if node.end == at { line.depth <= node.line.depth }
+      }
 
       nodes[open].end = at
       parent = nodes[open].parent
@@ -64,6 +75,19 @@ pub fn Tree.of(lines: [Line]) -> Tree {
   Tree { nodes }
 }
 
+spec fn holds_lines(nodes: [Node], lines: [Line]) -> Bool {
+  nodes.size == lines.size and every at, node in nodes { identical(node.line, lines[at]) }
+}
+
+pub spec fn follows_depths(nodes: [Node]) -> Bool {
+  every outer, node in nodes {
+    every later in outer + 1..nodes.size {
+      (if later < node.end { nodes[later].line.depth > node.line.depth })
+        and (if later == node.end { nodes[later].line.depth <= node.line.depth })
+    }
+  }
+}
+
 // While a tree is built, a node reaches to the end until a later line closes it.
 spec fn is_innermost_open(nodes: [Node], size: Int, innermost: Int?) -> Bool {
   (if innermost is some(open) { 0 <= open < nodes.size and nodes[open].end == size })
@@ -74,7 +98,18 @@ spec fn is_innermost_open(nodes: [Node], size: Int, innermost: Int?) -> Bool {
 
 // Lists a node and the blocks around it, from the inside out.
 pub fn Tree.path_from(self, node: Int) -> List<Int> {
+  require 0 <= node < @nodes.size
+  claim every at in 0..@nodes.size { result.has(at) == (at <= node < @nodes[at].end) }
+
   var path: List<Int> = [node]
-  while @nodes[path[path.size - 1]].parent is some(parent) { path.push(parent) }
+  while @nodes[path[path.size - 1]].parent is some(parent) {
+    invariant path.size > 0 and 0 <= path[path.size - 1] <= node < @nodes[path[path.size - 1]].end
+    invariant every at in 0..@nodes.size {
+      path.has(at) == (path[path.size - 1] <= at <= node < @nodes[at].end)
+    }
+
+    path.push(parent)
+  }
+
   path
 }
