@@ -1,4 +1,5 @@
 // Conditions on facts, such as `ball_coming and not (called_off or tired)`.
+import ./arguments { Bindings, Scope, spell, spelling_in }
 import ./source { Problem }
 import ./tokens { Call, Tokens }
 
@@ -47,12 +48,26 @@ pub fn facts_in(condition: Condition<Call>) -> List<Call> {
   }
 }
 
-pub fn fill_in(condition: Condition<Call>, spell: fn(Call) -> Text) -> Condition<Text> {
+pub fn fill_in(condition: Condition<Call>, bindings: Bindings) -> Condition<Text> {
+  claim is_filled_in(result, condition, SpecMap.of(bindings))
+
   match condition {
-    :fact(call) => :fact(spell(call))
-    :negation(inner) => :negation(fill_in(inner, spell))
-    :all_of(parts) => :all_of(parts.map(part => fill_in(part, spell)))
-    :any_of(parts) => :any_of(parts.map(part => fill_in(part, spell)))
+    :fact(call) => :fact(spell(call, bindings))
+    :negation(inner) => :negation(fill_in(inner, bindings))
+    :all_of(parts) => :all_of(parts.map(part => fill_in(part, bindings)))
+    :any_of(parts) => :any_of(parts.map(part => fill_in(part, bindings)))
+  }
+}
+
+// The two have the same shape, and each fact has the arguments that `scope` gives it.
+pub spec fn is_filled_in(filled: Condition<Text>, written: Condition<Call>, scope: Scope) -> Bool {
+  match (filled, written) {
+    (:fact(fact), :fact(call)) => fact.bytes == spelling_in(call, scope)
+    (:negation(copied), :negation(inner)) => is_filled_in(copied, inner, scope)
+    (:all_of(copies), :all_of(parts)) | (:any_of(copies), :any_of(parts)) => copies.size
+        == parts.size
+      and every at, part in parts { is_filled_in(copies[at], part, scope) }
+    else => false
   }
 }
 

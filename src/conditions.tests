@@ -3,7 +3,7 @@ import ./source { Source }
 fn parsed(text: Str) -> Condition<Text> {
   source = Source { name: "a.bt", text }
   var tokens = Tokens.new(source)
-  fill_in(parse(edit tokens), call => call.spelled())
+  fill_in(parse(edit tokens), Bindings())
 }
 
 test "`not` binds tightest, then `and`, then `or`" {

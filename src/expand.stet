@@ -1,12 +1,10 @@
 // Builds one Tree from a library, by copying a shared tree's body in at each of its uses.
+import ./arguments { Bindings, Scope, argument_values, spell, spelling_in }
 import ./conditions
 import ./library { Library }
 import ./syntax { Form, Statement }
 import ./tokens { Call }
 import ./tree { Line, Role, Tree }
-
-// Maps the name of each of a tree's parameters to its value.
-type Bindings = Map<Text, Text>
 
 // A use of a tree whose body is partly copied. `depth` is that of the `use` line.
 type Use { tree_name: Text, copied: Int = 0, bindings: Bindings, depth: Int }
@@ -52,17 +50,22 @@ fn begin_use(library: Library, call: Call, outer: Bindings, depth: Int) -> Use {
   Use { tree_name: call.name.text, bindings, depth }
 }
 
-// An argument that isn't a parameter is a value, which stands for itself.
-fn argument_values(call: Call, bindings: Bindings) -> List<Text> {
-  call.arguments.map(argument => bindings.get(argument.text) else argument.text)
-}
-
-fn spell(call: Call, bindings: Bindings) -> Text {
-  tokens.spell_call(call.name.text, argument_values(call, bindings))
+// The role does what the statement says, with the arguments that `scope` gives it.
+spec fn plays(role: Role, form: Form, scope: Scope) -> Bool {
+  match (role, form) {
+    (:in_order, :sequence | :otherwise | :use(_)) => true
+    (:choice, :choice) | (:interruptible_choice, :interruptible_choice) => true
+    (:action(action), :do(call)) => action.bytes == spelling_in(call, scope)
+    (:when(filled), :when(written)) | (:wait(filled), :wait_until(written)) =>
+      conditions.is_filled_in(filled, written, scope)
+    else => false
+  }
 }
 
 // Returns a statement's role and its label.
 fn fill_in(form: Form, bindings: Bindings) -> (Role, Text) {
+  claim plays(result.0, form, SpecMap.of(bindings))
+
   match form {
     :sequence => (:in_order, "sequence")
     :otherwise => (:in_order, "otherwise")
@@ -71,11 +74,11 @@ fn fill_in(form: Form, bindings: Bindings) -> (Role, Text) {
     :use(call) => (:in_order, "use {spell(call, bindings)}")
     :do(call) => (:action(spell(call, bindings)), "do {spell(call, bindings)}")
     :when(written) => {
-      condition = conditions.fill_in(written, call => spell(call, bindings))
+      condition = conditions.fill_in(written, bindings)
       (:when(condition), "when {conditions.describe(condition)}")
     }
     :wait_until(written) => {
-      condition = conditions.fill_in(written, call => spell(call, bindings))
+      condition = conditions.fill_in(written, bindings)
       (:wait(condition), "wait until {conditions.describe(condition)}")
     }
   }

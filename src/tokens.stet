@@ -123,7 +123,13 @@ pub fn Tokens.call(edit self, wanted: Str) -> Call {
 
 // Writes a call in its one standard spelling, so that equal calls have equal text.
 pub fn spell_call(name: Str, arguments: [Text]) -> Text {
+  claim result.bytes == spelling(name, arguments)
+
   if arguments.is_empty() { name } else { "{name}({arguments.join(", ")})" }
+}
+
+pub spec fn spelling(name: Str, arguments: [Text]) -> [u8] {
+  if arguments.is_empty() { name.bytes } else { name.bytes + "(" + arguments.join(", ") + ")" }
 }
 
 pub fn Call.spelled(self) -> Text {
