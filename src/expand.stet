@@ -1,8 +1,10 @@
 // Builds one Tree from a library, by copying a shared tree's body in at each of its uses.
-import ./arguments { Bindings, Scope, argument_values, spell, spelling_in }
+part copies
+
+import ./arguments { Bindings, Scope, argument_values, spell, spelling_in, values_in }
 import ./conditions
 import ./library { Library }
-import ./syntax { Form, Statement }
+import ./syntax { Form, Parameter, Statement }
 import ./tokens { Call }
 import ./tree { Line, Role, Tree }
 
@@ -11,12 +13,32 @@ type Use { tree_name: Text, copied: Int = 0, bindings: Bindings, depth: Int }
 
 // `root` has to be a call of a tree that passes `Library.check_call`.
 pub fn expand(library: Library, root: Call) -> Tree {
+  // Below the root, each line is a copy of the statement that's due, and none is left over.
+  claim every at in 1..result.nodes.size {
+    due_after(library, root, at - 1).first() is some(due) and is_copy(result.nodes[at].line, due)
+  }
+
+  claim due_after(library, root, result.nodes.size - 1).is_empty()
+
+  // The root runs its children in order, and every other line is inside it.
+  claim result.nodes[0].line.role is :in_order and result.nodes[0].end == result.nodes.size
+  claim tree.follows_depths(result.nodes)
+
   place = library.declaration(root.name.text).name.place
   var lines: List<Line> = [
     Line { role: :in_order, label: "tree {root.spelled()}", place, depth: 0 },
   ]
   var unfinished: List<Use> = [begin_use(library, root, Bindings(), 0)]
   while edit unfinished.last() is some(current) {
+    invariant lines.size > 0 and lines[0].role is :in_order and lines[0].depth == 0
+    invariant every begun in unfinished { begun.copied >= 0 and begun.depth >= 0 }
+    invariant identical(left_of(library, unfinished), due_after(library, root, lines.size - 1))
+    invariant every at in 1..lines.size {
+      lines[at].depth > 0
+        and due_after(library, root, at - 1).first() is some(due)
+        and is_copy(lines[at], due)
+    }
+
     statement = body_of(library, current.tree_name).get(current.copied) else {
       _ = unfinished.pop()
       continue
@@ -41,25 +63,19 @@ fn body_of(library: Library, tree_name: Str) -> [Statement] {
 }
 
 fn begin_use(library: Library, call: Call, outer: Bindings, depth: Int) -> Use {
+  claim result.copied == 0 and result.depth == depth
+  claim identical(rest_of(library, result), brought_in(library, call, SpecMap.of(outer), depth))
+
   declaration = library.declaration(call.name.text)
   var bindings = Bindings()
-  for at, value in argument_values(call, outer) {
+  values = argument_values(call, outer)
+  for at, value in values {
+    invariant identical(SpecMap.of(bindings), by_position(declaration.parameters, values[..at]))
+
     bindings[declaration.parameters[at].name.text] = value
   }
 
   Use { tree_name: call.name.text, bindings, depth }
-}
-
-// The role does what the statement says, with the arguments that `scope` gives it.
-spec fn plays(role: Role, form: Form, scope: Scope) -> Bool {
-  match (role, form) {
-    (:in_order, :sequence | :otherwise | :use(_)) => true
-    (:choice, :choice) | (:interruptible_choice, :interruptible_choice) => true
-    (:action(action), :do(call)) => action.bytes == spelling_in(call, scope)
-    (:when(filled), :when(written)) | (:wait(filled), :wait_until(written)) =>
-      conditions.is_filled_in(filled, written, scope)
-    else => false
-  }
 }
 
 // Returns a statement's role and its label.

@@ -7,7 +7,7 @@ import ./tokens { Call, Name, Tokens }
 
 // Only `load` makes one, so nothing can run files that haven't passed the checks.
 pub type Library {
-  declarations: Map<Text, Declaration> = Map(),
+  pub readonly declarations: Map<Text, Declaration> = Map(),
   values: Set<Text> = Set(),  // of every kind
 }
 

@@ -11,7 +11,7 @@ pub type Meaning = kind(values: List<Name>) | fact | action | tree(body: List<St
 
 // A body is a flat list in source order, so that deep nesting needs no recursion. A statement
 // that's directly in the tree has depth 1, and a block's children follow it, one deeper.
-pub data Statement { form: Form, place: Place, depth: Int }
+pub data Statement { form: Form, place: Place, depth: Int } where depth >= 1
 
 pub type Form =
   | sequence

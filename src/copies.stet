@@ -1,0 +1,72 @@
+// The terms in which `expand` states its claims. None of this is built into the program.
+part of expand
+
+// A statement that has yet to be copied, with the arguments of the one use that it belongs to.
+spec data Due { statement: Statement, scope: Scope, depth: Int }
+
+// What's left to copy once `count` statements have been. Copying a `use` puts the whole body of its
+// tree next, whatever other uses of that tree have done.
+spec fn due_after(library: Library, root: Call, count: Int) -> [Due] {
+  decreases count
+
+  if count <= 0 { return brought_in(library, root, Scope(), 0) }
+  due = due_after(library, root, count - 1)
+  next = due.first() else return []
+  :use(call) = next.statement.form else return due[1..]
+  brought_in(library, call, next.scope, next.depth) + due[1..]
+}
+
+// A tree's body goes below the line that uses it, and sees that line's arguments and no others.
+spec fn brought_in(library: Library, call: Call, outer: Scope, depth: Int) -> [Due] {
+  scope = by_position(parameters_of(library, call.name.text), values_in(call, outer))
+  all_due(statements_of(library, call.name.text), scope, depth)
+}
+
+spec fn all_due(statements: [Statement], scope: Scope, depth: Int) -> [Due] {
+  statements.map(statement => Due { statement, scope, depth: depth + statement.depth })
+}
+
+spec fn by_position(parameters: [Parameter], values: [Text]) -> Scope {
+  last = values.size - 1
+  if not 0 <= last < parameters.size { return Scope() }
+  by_position(parameters, values[..last]).with_entry(parameters[last].name.text, values[last])
+}
+
+spec fn parameters_of(library: Library, name: Text) -> [Parameter] {
+  if library.declarations.get(name) is some(declaration) { declaration.parameters } else { [] }
+}
+
+spec fn statements_of(library: Library, name: Text) -> [Statement] {
+  declaration = library.declarations.get(name) else return []
+  if declaration.meaning is :tree(body) { body } else { [] }
+}
+
+spec fn is_copy(line: Line, due: Due) -> Bool {
+  plays(line.role, due.statement.form, due.scope)
+    and line.place == due.statement.place
+    and line.depth == due.depth
+}
+
+// The role does what the statement says, with the arguments that `scope` gives it.
+spec fn plays(role: Role, form: Form, scope: Scope) -> Bool {
+  match (role, form) {
+    (:in_order, :sequence | :otherwise | :use(_)) => true
+    (:choice, :choice) | (:interruptible_choice, :interruptible_choice) => true
+    (:action(action), :do(call)) => action.bytes == spelling_in(call, scope)
+    (:when(filled), :when(written)) | (:wait(filled), :wait_until(written)) =>
+      conditions.is_filled_in(filled, written, scope)
+    else => false
+  }
+}
+
+// What the uses that `expand` has begun have left to copy, from the innermost out.
+spec fn left_of(library: Library, uses: [Use]) -> [Due] {
+  last = uses.last() else return []
+  rest_of(library, last) + left_of(library, uses[..uses.size - 1])
+}
+
+spec fn rest_of(library: Library, begun: Use) -> [Due] {
+  body = statements_of(library, begun.tree_name)
+  if not 0 <= begun.copied <= body.size { return [] }
+  all_due(body[begun.copied..], SpecMap.of(begun.bindings), begun.depth)
+}
