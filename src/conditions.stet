@@ -41,10 +41,20 @@ fn parse_operand(edit tokens: Tokens) -> Condition<Call> {
 
 // Lists the facts that a condition mentions, from left to right.
 pub fn facts_in(condition: Condition<Call>) -> List<Call> {
+  claim result == mentioned(condition)
+
   match condition {
     :fact(call) => [call]
     :negation(inner) => facts_in(inner)
     :all_of(parts) | :any_of(parts) => parts.flat_map(part => facts_in(part))
+  }
+}
+
+pub spec fn mentioned(condition: Condition<Call>) -> [Call] {
+  match condition {
+    :fact(call) => [call]
+    :negation(inner) => mentioned(inner)
+    :all_of(parts) | :any_of(parts) => parts.flat_map(part => mentioned(part))
   }
 }
 

@@ -1,8 +1,10 @@
 // The declarations of all the files together, with every name and argument checked.
+part soundness
+
 import graph
 import ./conditions
 import ./source { Problem, Refusal, Source }
-import ./syntax { Declaration, Meaning, Statement }
+import ./syntax { Declaration, Meaning, Parameter, Statement }
 import ./tokens { Call, Name, Tokens }
 
 // Only `load` makes one, so nothing can run files that haven't passed the checks.
@@ -20,6 +22,13 @@ pub table Category | with_article: Str {
 
 // Fails with every mistake that it finds. Names are only checked once all the files parse.
 pub fn load(sources: [Source]) -> Library {
+  // Files with an unknown name or a wrong argument anywhere in them are refused.
+  claim if succeeds {
+    has_known_kinds(result.declarations) and every _, declaration in result.declarations {
+      has_right_calls(result.declarations, declaration)
+    }
+  }
+
   var declarations = List<Declaration>(), problems = List<Problem>()
   for source in sources {
     declarations += syntax.parse(source) catch problem {
@@ -30,10 +39,28 @@ pub fn load(sources: [Source]) -> Library {
 
   if not problems.is_empty() { fail Refusal { problems } }
 
+  checked(declarations)
+}
+
+fn checked(declarations: [Declaration]) -> Library {
+  // A library holds just what was declared, so no name has two meanings.
+  claim if succeeds {
+    holds_just(result.declarations, declarations)
+      and has_known_kinds(result.declarations)
+      and every declaration in declarations { has_right_calls(result.declarations, declaration) }
+  }
+
   var library = Library {}
-  for declaration in declarations { library.declare(declaration) }
-  problems += repeated(declarations.map(declaration => declaration.name))
-  for declaration in declarations { problems += library.check_declaration(declaration) }
+  for at, declaration in declarations {
+    invariant if are_distinct(declarations.map(one => one.name)) {
+      holds_just(library.declarations, declarations[..at])
+    }
+
+    library.declare(declaration)
+  }
+
+  var problems = repeated(declarations.map(declaration => declaration.name))
+  problems += declarations.flat_map(declaration => library.check_declaration(declaration))
   problems += library.check_cycles()
   if not problems.is_empty() { fail Refusal { problems } }
 
@@ -47,6 +74,8 @@ fn Library.declare(edit self, declaration: Declaration) {
 }
 
 fn repeated(names: [Name]) -> List<Problem> {
+  claim if result.is_empty() { are_distinct(names) }
+
   var first_seen = Map<Text, Name>(), problems = List<Problem>()
   for name in names {
     if first_seen.get(name.text) is some(first) {
@@ -60,6 +89,16 @@ fn repeated(names: [Name]) -> List<Problem> {
 }
 
 fn Library.check_declaration(self, declaration: Declaration) -> List<Problem> {
+  claim if result.is_empty() {
+    every parameter in declaration.parameters {
+      is_declared_as(@declarations, parameter.kind.text, :kind)
+    }
+  }
+
+  claim if result.is_empty() and has_known_kinds(@declarations) {
+    has_right_calls(@declarations, declaration)
+  }
+
   var problems = repeated(declaration.parameters.map(parameter => parameter.name))
   for parameter in declaration.parameters {
     if @check_name(parameter.kind, :kind) is some(problem) { problems.push(problem) }
@@ -71,22 +110,23 @@ fn Library.check_declaration(self, declaration: Declaration) -> List<Problem> {
   match declaration.meaning {
     :kind(values) => problems += repeated(values)
     :fact | :action => {}
-    :tree(body) => for statement in body {
-      for (call, category) in calls_in(statement) {
-        problems += @check_call(call, category, declaration.parameters)
-      }
-    }
+    :tree(body) =>
+      problems += body.flat_map(statement => @check_statement(statement, declaration.parameters))
   }
 
   problems
 }
 
-fn calls_in(statement: Statement) -> List<(Call, Category)> {
+fn Library.check_statement(self, statement: Statement, in_scope: [Parameter]) -> List<Problem> {
+  claim if has_known_kinds(@declarations) {
+    result.is_empty() == is_right_statement(@declarations, statement, in_scope)
+  }
+
   match statement.form {
-    :do(call) => [(call, :action)]
-    :use(call) => [(call, :tree)]
+    :do(call) => @check_call(call, :action, in_scope)
+    :use(call) => @check_call(call, :tree, in_scope)
     :when(condition) | :wait_until(condition) =>
-      conditions.facts_in(condition).map(call => (call, Category.fact))
+      conditions.facts_in(condition).flat_map(call => @check_call(call, :fact, in_scope))
     :sequence | :choice | :interruptible_choice | :otherwise => []
   }
 }
@@ -113,8 +153,12 @@ pub fn Library.check_call(
   self,
   call: Call,
   wanted: Category,
-  in_scope: [syntax.Parameter] = [],
+  in_scope: [Parameter] = [],
 ) -> List<Problem> {
+  claim if has_known_kinds(@declarations) {
+    result.is_empty() == is_right_call(@declarations, call, wanted, in_scope)
+  }
+
   if @check_name(call.name, wanted) is some(problem) { return [problem] }
   parameters = @declaration(call.name.text).parameters
   if call.arguments.size != parameters.size {
@@ -132,12 +176,7 @@ pub fn Library.check_call(
   problems
 }
 
-fn Library.check_argument(
-  self,
-  argument: Name,
-  kind: Str,
-  in_scope: [syntax.Parameter],
-) -> Problem? {
+fn Library.check_argument(self, argument: Name, kind: Str, in_scope: [Parameter]) -> Problem? {
   if in_scope.first_where(parameter => parameter.name.text == argument.text) is some(passed_on) {
     if passed_on.kind.text == kind { return none }
     return argument.problem("is of kind {passed_on.kind.text}, but {kind} is needed here")
