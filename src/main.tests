@@ -2,6 +2,7 @@
 import tasks
 import server/scenarios { CommandResult, run_command, write_file }
 import ./model
+import ./written
 
 const common: [u8] = embed "../examples/common.bt"
 const cover: [u8] = embed "../examples/cover.bt"
@@ -222,7 +223,7 @@ test "the summary shows what's still running when the timeline ends" with scenar
 fn actions_and_markers(output: Str) -> Text {
   var kept = ""
   for line in output.lines() {
-    if line.contains("a.bt:") {
+    if line.contains(".bt:") {
       kept += line.first_bytes(1)
     } else if line.is_empty() or line.starts_with("  Fielder:") {
       kept += "{line}\n"
@@ -233,13 +234,12 @@ fn actions_and_markers(output: Str) -> Text {
 }
 
 test "random trees and timelines match a plain model" (seed: u64) with scenarios {
-  case = model.random_case(seed)
+  project = written.project(seed)
   with_examples(() => {
-    write_file("a.bt", case.trees)
-    write_file("t", case.timeline)
-    result = run_command("run a.bt -t t")
+    for page in project.pages { write_file(page.name, page.text) }
+    result = run_command("run {project.arguments} -t t")
     expect result.stderr == "" and result.exit_code == 0
-    expect actions_and_markers(result.stdout) == case.expected
+    expect actions_and_markers(result.stdout) == model.run(project.scenario)
   })
 }
 

@@ -1,17 +1,11 @@
 // A plain behavior tree, written from the README's rules, for main.tests to compare the command
 // with. Unlike the engine, it ticks recursively from the root, and each block remembers its child.
 // It calls none of the program's code.
-import random { Rng }
-
-const facts: List<Text> = ["a", "b", "ready(keeper)", "ready(bowler)"]
-const actions: List<Text> = ["chase", "throw(keeper)", "throw(bowler)"]
-
-type Test { fact: Text, wanted: Bool }
-
-type Sort = act(Text) | wait(Test) | sequence | when(Test) | choice(is_interruptible: Bool)
+import ./drawn { Call, Scenario, Sort, Statement, Step, Test }
 
 type Status = running | succeeded | failed
 
+// A statement in one use of its tree, with the arguments of that use filled in.
 type Part {
   sort: Sort,
   children: List<Part> = [],
@@ -23,7 +17,14 @@ type Part {
 // `finished` holds the outcome of the action that was running, if this step gives it one.
 type Scene { true_facts: Set<Text> = Set(), finished: Status? = none, log: List<Text> = [] }
 
-fn Scene.passes(self, test: Test) -> Bool { @true_facts.has(test.fact) == test.wanted }
+fn Scene.passes(self, test: Test) -> Bool {
+  match test {
+    :fact(call) => @true_facts.has(call.spelled())
+    :negated(inner) => not @passes(inner)
+    :both(parts) => parts.count(part => @passes(part)) == parts.size
+    :either(parts) => parts.count(part => @passes(part)) > 0
+  }
+}
 
 fn Part.tick(edit self, edit scene: Scene) -> Status {
   is_new = not @is_active
@@ -32,12 +33,12 @@ fn Part.tick(edit self, edit scene: Scene) -> Status {
   @is_visited = true
   status: Status = match copy @sort {
     :act(action) if is_new => {
-      scene.log.push("{action} started")
+      scene.log.push("{action.spelled()} started")
       :running
     }
     :act(_) => scene.finished.take() else :running
     :wait(test) => if scene.passes(test) { :succeeded } else { :running }
-    :sequence | :when(_) => @tick_children(edit scene, :succeeded)
+    :sequence | :otherwise | :use(_) | :when(_) => @tick_children(edit scene, :succeeded)
     :choice(is_interruptible) => {
       higher =
         @children[..@current].find_where(child => child.sort is :when(test) and scene.passes(test))
@@ -66,7 +67,7 @@ fn Part.tick_children(edit self, edit scene: Scene, moves_on: Status) -> Status 
 
 fn Part.halt(edit self, edit scene: Scene) {
   if @is_active and @sort is :act(action) and scene.finished.take() is none {
-    scene.log.push("{action} canceled")
+    scene.log.push("{action.spelled()} canceled")
   }
 
   @is_active = false
@@ -79,127 +80,66 @@ fn Part.all_parts(self) -> List<Part> {
   parts
 }
 
-// A piece of a tree file, and what it means. In a shared tree, both may mention the parameter
-// `end`.
-type Written { text: Text, part: Part }
+// The value of each parameter of the tree that a statement is in.
+type Values = Map<Text, Text>
 
-fn Part.with_end(self, end: Str) -> Part {
-  sort: Sort = match @sort {
-    :act(action) => :act(action.replace("(end)", "({end})"))
-    :wait(test) => :wait(Test { ..test, fact: test.fact.replace("(end)", "({end})") })
-    :when(test) => :when(Test { ..test, fact: test.fact.replace("(end)", "({end})") })
-    else => @sort
-  }
-
-  Part { sort, children: @children.map(child => child.with_end(end)) }
+fn filled_call(call: Call, values: Values) -> Call {
+  Call { ..call, arguments: call.arguments.map(argument => values.get(argument) else argument) }
 }
 
-// Writes random trees. Each may use the `shared` ones that were written before it.
-type Author { rng: Rng, ends: List<Text>, shared: List<Part> = [] }
-
-fn Author.end(edit self) -> Text { @ends[@rng.below(@ends.size)] }
-
-fn Author.test(edit self) -> (Text, Test) {
-  fact: Text = if @rng.below(2) == 0 { facts[@rng.below(2)] } else { "ready({@end()})" }
-  wanted = @rng.below(4) > 0
-  (if wanted { fact } else { "not {fact}" }, Test { fact, wanted })
-}
-
-fn block(heading: Str, take sort: Sort, children: [Written]) -> Written {
-  Written {
-    text: "{heading} \{\n{children.map(child => child.text).join("\n")}\n}",
-    part: Part { sort, children: children.map(child => child.part) },
+fn filled_test(test: Test, values: Values) -> Test {
+  match test {
+    :fact(call) => :fact(filled_call(call, values))
+    :negated(inner) => :negated(filled_test(inner, values))
+    :both(parts) => :both(parts.map(part => filled_test(part, values)))
+    :either(parts) => :either(parts.map(part => filled_test(part, values)))
   }
 }
 
-fn Author.body(edit self, depth: Int) -> List<Written> {
-  count = [0, 1, 1, 1, 2, 2, 3][@rng.below(7)]
-  List.filled_by(count, _ => @statement(depth))
-}
-
-fn Author.statement(edit self, depth: Int) -> Written {
-  match @rng.below(if depth > 0 { 9 } else { 4 }) {
-    0 => {
-      (text, test) = @test()
-      Written { text: "wait until {text}", part: Part { sort: :wait(test) } }
-    }
-    1 if not @shared.is_empty() => {
-      number = @rng.below(@shared.size)
-      end = @end()
-      Written { text: "use shared{number}({end})", part: @shared[number].with_end(end) }
-    }
-    1..=3 => {
-      action: Text = if @rng.below(3) == 0 { "chase" } else { "throw({@end()})" }
-      Written { text: "do {action}", part: Part { sort: :act(action) } }
-    }
-    4 => block("sequence", :sequence, @body(depth - 1))
-    else => @choice(depth - 1)
-  }
-}
-
-fn Author.choice(edit self, depth: Int) -> Written {
-  is_interruptible = @rng.below(3) > 0
-  var branches = List<Written>()
-  for _ in 0..=@rng.below(3) {
-    if is_interruptible or @rng.below(3) > 0 {
-      (text, test) = @test()
-      branches.push(block("when {text}", :when(test), @body(depth)))
-    } else {
-      branches.push(@statement(depth))
-    }
+fn part_for(scenario: Scenario, statement: Statement, values: Values) -> Part {
+  sort: Sort = match statement.sort {
+    :use(call) => return part_for_use(scenario, filled_call(call, values))
+    :act(call) => :act(filled_call(call, values))
+    :wait(test) => :wait(filled_test(test, values))
+    :when(test) => :when(filled_test(test, values))
+    :sequence | :otherwise | :choice(_) => statement.sort
   }
 
-  if @rng.below(3) > 0 { branches.push(block("otherwise", :sequence, @body(depth))) }
-  block(
-    if is_interruptible { "interruptible choice" } else { "choice" },
-    :choice(is_interruptible),
-    branches,
-  )
+  Part { sort, children: statement.children.map(child => part_for(scenario, child, values)) }
 }
 
-// `expected` has each step's "Fielder" line, if any, and then the first character of each row of
-// the tree, all on one line. The summary's rows come last.
-pub data Case { trees: Text, timeline: Text = "", expected: Text = "" }
-
-pub fn random_case(seed: u64) -> Case {
-  var author = Author { rng: random.new(seed), ends: ["keeper", "bowler", "end", "end"] }
-  var trees = "kind End = keeper | bowler  fact a  fact b  fact ready(end: End)\n"
-  trees += "action chase  action throw(end: End)\n"
-  for number in 0..2 {
-    written = block("tree shared{number}(end: End)", :sequence, author.body(1))
-    trees += "{written.text}\n"
-    author.shared.push(written.part)
-  }
-
-  author.ends = ["keeper", "bowler"]
-  top = block("tree top", :sequence, [author.choice(2), author.statement(1)])
-  var case = Case { trees: trees + top.text }, root = top.part, scene = Scene {}
-  for _ in 0..=author.rng.below(40) { case.add_step(edit author.rng, edit root, edit scene) }
-  case.expected += root.all_parts().map(part => if part.is_visited { " " } else { "!" }).join("")
-  case
+fn part_for_use(scenario: Scenario, call: Call) -> Part {
+  tree = scenario.tree(call.name)
+  var values = Values()
+  for at, parameter in tree.heading.parameters { values[parameter.name] = call.arguments[at] }
+  Part { sort: :use(call), children: tree.body.map(child => part_for(scenario, child, values)) }
 }
 
-fn Case.add_step(edit self, edit rng: Rng, edit root: Part, edit scene: Scene) {
-  @timeline += "step\n"
-  for fact in facts {
-    if rng.below(4) > 0 { continue }
-    is_true = rng.below(2) == 0
-    @timeline += "{fact} is {is_true}\n"
-    if is_true { scene.true_facts.add(fact) } else { _ = scene.true_facts.swap_remove(fact) }
-  }
+// Returns each step's "Fielder" line, if any, and then the first character of each row of the tree,
+// all on one line. The summary's rows come last.
+pub fn run(scenario: Scenario) -> Text {
+  var root = part_for_use(scenario, scenario.root), scene = Scene {}, output = ""
+  for step in scenario.steps { output += take_step(edit root, edit scene, step) }
+  output + root.all_parts().map(part => if part.is_visited { " " } else { "!" }).join("")
+}
 
+fn take_step(edit root: Part, edit scene: Scene, step: Step) -> Text {
   scene.log.clear()
-  for action in actions {
-    if rng.below(2) > 0 { continue }
-    status: Status = if rng.below(3) > 0 { :succeeded } else { :failed }
-    @timeline += if status is :succeeded { "{action} succeeds\n" } else { "{action} fails\n" }
-    if root.all_parts().any(part => part.is_active and part.sort == :act(action)) {
-      scene.finished = status
-      scene.log.push("{action} {status.name}")
+  active = root.all_parts().filter(part => part.is_active)
+  for entry in step.entries {
+    match entry {
+      :fact(call, true) => scene.true_facts.add(call.spelled())
+      :fact(call, false) => _ = scene.true_facts.swap_remove(call.spelled())
+      :outcome(call, is_success) => if active.any(part => part.sort == :act(call)) {
+        status: Status = if is_success { :succeeded } else { :failed }
+        scene.finished = status
+        scene.log.push("{call.spelled()} {status.name}")
+      }
     }
   }
 
   _ = root.tick(edit scene)
-  if not scene.log.is_empty() { @expected += "  Fielder: {scene.log.join(", ")}\n" }
-  @expected += root.all_parts().map(part => if part.is_active { ">" } else { " " }).join("") + "\n"
+  var output = ""
+  if not scene.log.is_empty() { output += "  Fielder: {scene.log.join(", ")}\n" }
+  output + root.all_parts().map(part => if part.is_active { ">" } else { " " }).join("") + "\n"
 }
