@@ -2,7 +2,7 @@
 import tasks
 import server/scenarios { CommandResult, run_command, write_file }
 import ./model
-import ./written
+import ./written { Project }
 
 const common: [u8] = embed "../examples/common.bt"
 const cover: [u8] = embed "../examples/cover.bt"
@@ -219,27 +219,22 @@ test "the summary shows what's still running when the timeline ends" with scenar
   })
 }
 
-// Cuts the output down to what the model predicts.
-fn actions_and_markers(output: Str) -> Text {
-  var kept = ""
-  for line in output.lines() {
-    if line.contains(".bt:") {
-      kept += line.first_bytes(1)
-    } else if line.is_empty() or line.starts_with("  Fielder:") {
-      kept += "{line}\n"
-    }
-  }
-
-  kept
+fn with_project(project: Project, scene: fn()) {
+  scenarios.run(main, autostart: false, () => {
+    for page in project.pages { write_file(page.name, page.text) }
+    scene()
+  })
 }
 
-test "random trees and timelines match a plain model" (seed: u64) with scenarios {
+test "all that's printed for random trees and timelines matches a plain model" (seed: u64)
+    with scenarios {
   project = written.project(seed)
-  with_examples(() => {
-    for page in project.pages { write_file(page.name, page.text) }
-    result = run_command("run {project.arguments} -t t")
-    expect result.stderr == "" and result.exit_code == 0
-    expect actions_and_markers(result.stdout) == model.run(project.scenario)
+  printed = model.printed(project.scenario)
+  with_project(project, () => {
+    expect run_command("show {project.arguments}") == CommandResult { stdout: printed.show }
+    expect run_command("run {project.arguments} -t t") == CommandResult { stdout: printed.run }
+    expect run_command("run {project.arguments} -t t --summary")
+      == CommandResult { stdout: printed.summary }
   })
 }
 

@@ -8,14 +8,22 @@ type Status = running | succeeded | failed
 // A statement in one use of its tree, with the arguments of that use filled in.
 type Part {
   sort: Sort,
+  place: Text,
   children: List<Part> = [],
   current: Int = 0,
   is_active: Bool = false,
-  is_visited: Bool = false,
+  since: Int = 0,           // the step in which it last started
+  notes: List<Text> = [],   // on this step
+  visits: List<Text> = [],  // that have ended
 }
 
 // `finished` holds the outcome of the action that was running, if this step gives it one.
-type Scene { true_facts: Set<Text> = Set(), finished: Status? = none, log: List<Text> = [] }
+type Scene {
+  step: Int = 0,
+  true_facts: Set<Text> = Set(),
+  finished: Status? = none,
+  log: List<Text> = [],
+}
 
 fn Scene.passes(self, test: Test) -> Bool {
   match test {
@@ -28,14 +36,14 @@ fn Scene.passes(self, test: Test) -> Bool {
 
 fn Part.tick(edit self, edit scene: Scene) -> Status {
   is_new = not @is_active
-  if is_new and @sort is :when(test) and not scene.passes(test) { return :failed }
-  if is_new { @current = 0 }
-  @is_visited = true
+  if is_new and @sort is :when(test) and not scene.passes(test) {
+    @notes.push("condition is false")
+    return :failed
+  }
+
+  if is_new { @start(edit scene) }
   status: Status = match copy @sort {
-    :act(action) if is_new => {
-      scene.log.push("{action.spelled()} started")
-      :running
-    }
+    :act(_) if is_new => :running
     :act(_) => scene.finished.take() else :running
     :wait(test) => if scene.passes(test) { :succeeded } else { :running }
     :sequence | :otherwise | :use(_) | :when(_) => @tick_children(edit scene, :succeeded)
@@ -51,8 +59,30 @@ fn Part.tick(edit self, edit scene: Scene) -> Status {
     }
   }
 
-  @is_active = status is :running
+  if status is not :running { @end(edit scene, status.name) }
   status
+}
+
+fn Part.start(edit self, edit scene: Scene) {
+  @is_active = true
+  @current = 0
+  @since = scene.step
+  @note(edit scene, "started")
+}
+
+fn Part.end(edit self, edit scene: Scene, ending: Str) {
+  @is_active = false
+  @visits.push("{@steps_until(scene.step)} {ending}")
+  @note(edit scene, ending)
+}
+
+fn Part.note(edit self, edit scene: Scene, note: Str) {
+  @notes.push(note)
+  if @sort is :act(action) { scene.log.push("{action.spelled()} {note}") }
+}
+
+fn Part.steps_until(self, step: Int) -> Text {
+  if @since == step { "{step}" } else { "{@since}-{step}" }
 }
 
 fn Part.tick_children(edit self, edit scene: Scene, moves_on: Status) -> Status {
@@ -66,18 +96,20 @@ fn Part.tick_children(edit self, edit scene: Scene, moves_on: Status) -> Status 
 }
 
 fn Part.halt(edit self, edit scene: Scene) {
-  if @is_active and @sort is :act(action) and scene.finished.take() is none {
-    scene.log.push("{action.spelled()} canceled")
+  if not @is_active { return }
+  for edit child in @children { child.halt(edit scene) }
+  ending: Text = match @sort {
+    :act(_) => if scene.finished.take() is some(status) { status.name } else { "canceled" }
+    :wait(test) => if scene.passes(test) { "succeeded" } else { "canceled" }
+    else => "interrupted"
   }
 
-  @is_active = false
-  for edit child in @children { child.halt(edit scene) }
+  @end(edit scene, ending)
 }
 
-fn Part.all_parts(self) -> List<Part> {
-  var parts: List<Part> = [Part { ..self, children: [] }]
-  for child in @children { parts += child.all_parts() }
-  parts
+fn Part.clear_notes(edit self) {
+  @notes.clear()
+  for edit child in @children { child.clear_notes() }
 }
 
 // The value of each parameter of the tree that a statement is in.
@@ -98,48 +130,151 @@ fn filled_test(test: Test, values: Values) -> Test {
 
 fn part_for(scenario: Scenario, statement: Statement, values: Values) -> Part {
   sort: Sort = match statement.sort {
-    :use(call) => return part_for_use(scenario, filled_call(call, values))
+    :use(call) => return part_for_use(scenario, filled_call(call, values), statement.place)
     :act(call) => :act(filled_call(call, values))
     :wait(test) => :wait(filled_test(test, values))
     :when(test) => :when(filled_test(test, values))
     :sequence | :otherwise | :choice(_) => statement.sort
   }
 
-  Part { sort, children: statement.children.map(child => part_for(scenario, child, values)) }
+  children = statement.children.map(child => part_for(scenario, child, values))
+  Part { sort, place: statement.place, children }
 }
 
-fn part_for_use(scenario: Scenario, call: Call) -> Part {
+fn part_for_use(scenario: Scenario, call: Call, place: Str) -> Part {
   tree = scenario.tree(call.name)
   var values = Values()
   for at, parameter in tree.heading.parameters { values[parameter.name] = call.arguments[at] }
-  Part { sort: :use(call), children: tree.body.map(child => part_for(scenario, child, values)) }
+  children = tree.body.map(child => part_for(scenario, child, values))
+  Part { sort: :use(call), place, children }
 }
 
-// Returns each step's "Fielder" line, if any, and then the first character of each row of the tree,
-// all on one line. The summary's rows come last.
-pub fn run(scenario: Scenario) -> Text {
-  var root = part_for_use(scenario, scenario.root), scene = Scene {}, output = ""
-  for step in scenario.steps { output += take_step(edit root, edit scene, step) }
-  output + root.all_parts().map(part => if part.is_visited { " " } else { "!" }).join("")
+fn root_of(scenario: Scenario) -> Part {
+  part_for_use(scenario, scenario.root, scenario.tree(scenario.root.name).place)
+}
+
+// Every `and` or `or` that's inside something else is shown in parentheses.
+fn worded(test: Test, is_inside: Bool = false) -> Text {
+  joined = match test {
+    :fact(call) => return call.spelled()
+    :negated(inner) => return "not {worded(inner, true)}"
+    :both(parts) => parts.map(part => worded(part, true)).join(" and ")
+    :either(parts) => parts.map(part => worded(part, true)).join(" or ")
+  }
+
+  if is_inside { "({joined})" } else { joined }
+}
+
+// A line of the printed tree, and its part without the children.
+type Row { text: Text, part: Part }
+
+fn Part.rows(self, indent: Str = "") -> List<Row> {
+  label: Text = match @sort {
+    :use(call) if indent.is_empty() => "tree {call.spelled()}"
+    :use(call) => "use {call.spelled()}"
+    :act(call) => "do {call.spelled()}"
+    :wait(test) => "wait until {worded(test)}"
+    :when(test) => "when {worded(test)}"
+    :sequence => "sequence"
+    :otherwise => "otherwise"
+    :choice(is_interruptible) => if is_interruptible { "interruptible choice" } else { "choice" }
+  }
+
+  var rows: List<Row> = [Row { text: "{indent}{label}", part: Part { ..self, children: [] } }]
+  for child in @children { rows += child.rows("{indent}  ") }
+  rows
+}
+
+// Lines up the statements after their places.
+fn Part.placed_rows(self) -> List<Row> {
+  rows = @rows()
+  width = rows.map(row => row.part.place.size).max() else 0
+  rows.map(row => Row { ..row, text: "{row.part.place.pad_end(width)}  {row.text}" })
+}
+
+// `annotate` gives each row's marker and notes.
+fn Part.annotated(self, annotate: fn(Part) -> (Char, List<Text>)) -> Text {
+  rows = @placed_rows()
+  width = rows.map(row => row.text.size).max() else 0
+  var text = ""
+  for row in rows {
+    (marker, notes) = annotate(row.part)
+    text += "{marker} {row.text.pad_end(width)}  {notes.join(", ")}".trim_end()
+    text += "\n"
+  }
+
+  text
+}
+
+// All that `show`, `run` and `run --summary` print.
+pub data Printed { show: Text, run: Text, summary: Text }
+
+pub fn printed(scenario: Scenario) -> Printed {
+  var root = root_of(scenario), scene = Scene {}, steps = ""
+  for step in scenario.steps { steps += take_step(edit root, edit scene, step) }
+  summary = summarize(root, scene.step)
+  show = root.placed_rows().map(row => "{row.text}\n").join("")
+  Printed { show, run: steps + summary, summary }
 }
 
 fn take_step(edit root: Part, edit scene: Scene, step: Step) -> Text {
-  scene.log.clear()
-  active = root.all_parts().filter(part => part.is_active)
+  scene = Scene { step: scene.step + 1, true_facts: scene.true_facts }
+  root.clear_notes()
+  active = root.rows().map(row => row.part).filter(part => part.is_active)
+  var given = List<Text>(), accepted = List<Text>(), ignored = List<Text>()
   for entry in step.entries {
     match entry {
-      :fact(call, true) => scene.true_facts.add(call.spelled())
-      :fact(call, false) => _ = scene.true_facts.swap_remove(call.spelled())
-      :outcome(call, is_success) => if active.any(part => part.sort == :act(call)) {
-        status: Status = if is_success { :succeeded } else { :failed }
-        scene.finished = status
-        scene.log.push("{call.spelled()} {status.name}")
+      :fact(call, is_true) => {
+        fact = call.spelled()
+        if is_true { scene.true_facts.add(fact) } else { _ = scene.true_facts.swap_remove(fact) }
+        given.push("{fact} is {is_true}")
+      }
+      :outcome(call, is_success) => {
+        outcome = "{call.spelled()} {if is_success { "succeeds" } else { "fails" }}"
+        if active.any(part => part.sort == :act(call)) {
+          scene.finished = if is_success { :succeeded } else { :failed }
+          accepted.push(outcome)
+        } else {
+          ignored.push(outcome)
+        }
       }
     }
   }
 
   _ = root.tick(edit scene)
-  var output = ""
-  if not scene.log.is_empty() { output += "  Fielder: {scene.log.join(", ")}\n" }
-  output + root.all_parts().map(part => if part.is_active { ">" } else { " " }).join("") + "\n"
+  var text = "Step {scene.step}{step.title.map(title => ": {title}") else ""}\n"
+  for (label, items) in [
+    ("Given", given + accepted),
+    ("Ignored, as it wasn't running", ignored),
+    ("Fielder", scene.log),
+  ] {
+    if not items.is_empty() { text += "  {label}: {items.join(", ")}\n" }
+  }
+
+  text + root.annotated(part => part.annotation_in_step()) + "\n"
+}
+
+fn Part.annotation_in_step(self) -> (Char, List<Text>) {
+  if not @is_active { return (' ', @notes) }
+  if @sort is :act(_) | :wait(_) and @notes.is_empty() { return ('>', ["still running"]) }
+  ('>', @notes)
+}
+
+fn Part.is_unvisited(self) -> Bool { @since == 0 }
+
+fn Part.annotation_in_summary(self, last_step: Int) -> (Char, List<Text>) {
+  if @is_unvisited() { return ('!', ["unvisited"]) }
+  if @is_active {
+    return (' ', @visits + ["{@steps_until(last_step)} still running"])
+  }
+
+  (' ', @visits)
+}
+
+fn summarize(root: Part, last_step: Int) -> Text {
+  rows = root.rows()
+  unvisited = rows.count(row => row.part.is_unvisited())
+  "Summary of {last_step.with_noun("step", "steps")}\n"
+    + root.annotated(part => part.annotation_in_summary(last_step))
+    + "Unvisited: {unvisited.with_commas()} of {rows.size.with_noun("line", "lines")}\n"
 }
