@@ -89,12 +89,7 @@ fn repeated(names: [Name]) -> List<Problem> {
 }
 
 fn Library.check_declaration(self, declaration: Declaration) -> List<Problem> {
-  claim if result.is_empty() {
-    every parameter in declaration.parameters {
-      is_declared_as(@declarations, parameter.kind.text, :kind)
-    }
-  }
-
+  claim if result.is_empty() { are_of_known_kinds(@declarations, declaration.parameters) }
   claim if result.is_empty() and has_known_kinds(@declarations) {
     has_right_calls(@declarations, declaration)
   }
@@ -118,7 +113,7 @@ fn Library.check_declaration(self, declaration: Declaration) -> List<Problem> {
 }
 
 fn Library.check_statement(self, statement: Statement, in_scope: [Parameter]) -> List<Problem> {
-  claim if has_known_kinds(@declarations) {
+  claim if has_known_kinds(@declarations) and are_of_known_kinds(@declarations, in_scope) {
     result.is_empty() == is_right_statement(@declarations, statement, in_scope)
   }
 
@@ -155,7 +150,7 @@ pub fn Library.check_call(
   wanted: Category,
   in_scope: [Parameter] = [],
 ) -> List<Problem> {
-  claim if has_known_kinds(@declarations) {
+  claim if has_known_kinds(@declarations) and are_of_known_kinds(@declarations, in_scope) {
     result.is_empty() == is_right_call(@declarations, call, wanted, in_scope)
   }
 
@@ -177,13 +172,13 @@ pub fn Library.check_call(
 }
 
 fn Library.check_argument(self, argument: Name, kind: Str, in_scope: [Parameter]) -> Problem? {
+  // A kind that doesn't exist is reported once, where the parameter is declared.
+  :kind(values) = (try @declarations.get(kind)).meaning else return none
   if in_scope.first_where(parameter => parameter.name.text == argument.text) is some(passed_on) {
-    if passed_on.kind.text == kind { return none }
+    if passed_on.kind.text == kind or @check_name(passed_on.kind, :kind) is not none { return none }
     return argument.problem("is of kind {passed_on.kind.text}, but {kind} is needed here")
   }
 
-  // A kind that doesn't exist is reported once, where the parameter is declared.
-  :kind(values) = (try @declarations.get(kind)).meaning else return none
   if values.any(value => value.text == argument.text) { return none }
   argument.problem(
     "isn't a value of {kind}, which has {values.map(value => value.text).join(", ")}"

@@ -47,6 +47,10 @@ test "a name has one meaning" {
 test "an unknown kind is reported once" {
   expect mistakes_in(`action f(x: Edn) tree a { do f(keeper) }`)
     == ["a.bt:1:13: `Edn` isn't declared as a kind"]
+  expect mistakes_in(`action f(x: Edn) tree a(to: End) { do f(to) }`)
+    == ["a.bt:1:13: `Edn` isn't declared as a kind"]
+  expect mistakes_in(`tree a(to: Edn) { do throw(to) }`)
+    == ["a.bt:1:12: `Edn` isn't declared as a kind"]
 }
 
 test "a tree can't use itself, even by way of others" {

@@ -51,10 +51,12 @@ spec fn is_right_call(
     }
 }
 
+spec fn are_of_known_kinds(all: Declarations, parameters: [Parameter]) -> Bool {
+  every parameter in parameters { is_declared_as(all, parameter.kind.text, :kind) }
+}
+
 spec fn has_known_kinds(all: Declarations) -> Bool {
-  every _, declaration in all {
-    every parameter in declaration.parameters { is_declared_as(all, parameter.kind.text, :kind) }
-  }
+  every _, declaration in all { are_of_known_kinds(all, declaration.parameters) }
 }
 
 spec fn is_right_statement(all: Declarations, statement: Statement, in_scope: [Parameter]) -> Bool {
