@@ -37,8 +37,8 @@ pub fn parse(source: Source, library: Library) -> List<Step> {
 fn parse_entry(edit tokens: Tokens, library: Library, edit step: Step) -> List<Problem> {
   call = tokens.call("a fact, an action or `step`")
   spelled = call.spelled()
-  is_repeat = step.facts.has(spelled) or step.outcomes.has(spelled)
   is_fact = tokens.eat_word("is")
+  is_repeat = if is_fact { step.facts.has(spelled) } else { step.outcomes.has(spelled) }
   if is_fact {
     step.facts[spelled] = parse_truth(edit tokens)
   } else {

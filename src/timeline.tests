@@ -44,6 +44,12 @@ test "a step can't contradict itself" {
     == ["t:3:1: `catch_on` is given twice in this step"]
 }
 
+test "a right entry isn't blamed for repeating a wrong one" {
+  expect mistakes_in("step\ncatch_on fails\ncatch_on is true")
+    == ["t:2:1: `catch_on` is a fact, not an action"]
+  expect mistakes_in("step\ndive is true\ndive fails") == ["t:2:1: `dive` is an action, not a fact"]
+}
+
 test "a mistake of syntax is refused" {
   expect mistakes_in("") == ["t:1:1: expected `step`, but found the end of the file"]
   expect mistakes_in("dive fails") == ["t:1:1: expected `step`, but found `dive`"]
