@@ -1,6 +1,7 @@
 // These tests run the real main on a simulated machine.
 import tasks
 import server/scenarios { CommandResult, run_command, write_file }
+import ./mistakes
 import ./model
 import ./written { Project }
 
@@ -235,6 +236,25 @@ test "all that's printed for random trees and timelines matches a plain model" (
     expect run_command("run {project.arguments} -t t") == CommandResult { stdout: printed.run }
     expect run_command("run {project.arguments} -t t --summary")
       == CommandResult { stdout: printed.summary }
+  })
+}
+
+test "one wrong name or argument, anywhere, is refused there before anything runs" (seed: u64)
+    with scenarios {
+  project = written.project(seed)
+  with_project(project, () => {
+    for page in project.pages {
+      for mistake in mistakes.drawn_in(page, project.scenario, seed) {
+        write_file(page.name, mistake.text)
+        refusal = CommandResult { exit_code: 1, stderr: "{mistake.report}\n" }
+        expect run_command("run {project.arguments} -t t") == refusal
+        if page.name == "t" { continue }
+        expect run_command("show {project.arguments}") == refusal
+        expect run_command("check a.bt other.bt") == refusal
+      }
+
+      write_file(page.name, page.text)
+    }
   })
 }
 

@@ -4,7 +4,32 @@ import ./drawn { Call, Definition, Heading, Kind, Scenario, Statement, Step, Tes
 
 const gaps: List<Text> = [" ", " ", " ", " ", " ", "\t", "\n", "\n  ", "\r\n", " # é do }\n"]
 
-pub type Page { pub readonly name: Text, pub readonly text: Text = "", line: Int = 1, rng: Rng }
+pub type Page {
+  pub readonly name: Text,
+  pub readonly text: Text = "",
+  pub readonly spots: List<Spot> = [],
+  line: Int = 1,
+  declaring: Heading? = none,
+  rng: Rng,
+}
+
+pub table Wanted | words: Str {
+  kind           | "a kind"
+  fact           | "a fact"
+  action         | "an action"
+  tree           | "a tree"
+}
+
+// Where a declared name is mentioned. It and its arguments are the bytes in `start..end`.
+pub data Spot {
+  call: Call,
+  wanted: Wanted,
+  inside: Heading?,  // This is none in a timeline.
+  start: Int,
+  end: Int,
+  line: Int,
+  column: Int,
+}
 
 // The pages are two tree files and then the timeline. `arguments` names the files and the tree.
 pub data Project { scenario: Scenario, pages: List<Page>, arguments: Text }
@@ -72,11 +97,13 @@ fn Page.mark(edit self, mark: Str) {
 
 // Returns the place of the name.
 fn Page.heading(edit self, keyword: Str, heading: Heading) -> Text {
+  @declaring = heading
   @words(keyword)
   place = @placed(heading.name)
   for at, parameter in heading.parameters {
     @mark(if at == 0 { "(" } else { "," })
-    @words("{parameter.name}: {parameter.kind.written}")
+    @words("{parameter.name}:")
+    @call(Call { name: parameter.kind.written }, :kind)
   }
 
   if not heading.parameters.is_empty() { @mark(")") }
@@ -106,7 +133,8 @@ fn Page.statement(edit self, edit statement: Statement) {
   })
 
   match statement.sort {
-    :act(call) | :use(call) => return @call(call)
+    :act(call) => return @call(call, :action)
+    :use(call) => return @call(call, :tree)
     :wait(test) => {
       @words("until")
       return @test(test)
@@ -119,9 +147,13 @@ fn Page.statement(edit self, edit statement: Statement) {
   @block(edit statement.children)
 }
 
-fn Page.call(edit self, call: Call) {
-  @words(call.name)
-  has_parentheses = not call.arguments.is_empty() or @rng.below(8) == 0
+fn Page.call(edit self, call: Call, wanted: Wanted) {
+  @gap()
+  start = @text.size
+  line = @line
+  column = 1 + @text[(@text.find_last('\n') else -1) + 1..].char_count()
+  @text += call.name
+  has_parentheses = not call.arguments.is_empty() or (wanted is not :kind and @rng.below(8) == 0)
   if has_parentheses { @mark("(") }
   for at, argument in call.arguments {
     if at > 0 { @mark(",") }
@@ -129,6 +161,7 @@ fn Page.call(edit self, call: Call) {
   }
 
   if has_parentheses { @mark(")") }
+  @spots.push(Spot { call, wanted, inside: @declaring, start, end: @text.size, line, column })
 }
 
 // Puts the test in parentheses if it binds less tightly than is `needed`, and now and then anyway.
@@ -142,7 +175,7 @@ fn Page.test(edit self, test: Test, needed: Int = 0) {
   is_grouped = tightness < needed or @rng.below(8) == 0
   if is_grouped { @words("(") }
   match test {
-    :fact(call) => @call(call)
+    :fact(call) => @call(call, :fact)
     :negated(inner) => {
       @words("not")
       @test(inner, tightness)
@@ -165,11 +198,11 @@ fn Page.step(edit self, step: Step) {
   for entry in step.entries {
     match entry {
       :fact(call, is_true) => {
-        @call(call)
+        @call(call, :fact)
         @words("is {is_true}")
       }
       :outcome(call, is_success) => {
-        @call(call)
+        @call(call, :action)
         @words(if is_success { "succeeds" } else { "fails" })
       }
     }
