@@ -60,6 +60,33 @@ test "a tree can't use itself, even by way of others" {
   expect mistakes_in(`tree a { use b  use c } tree b { use c } tree c { }`).is_empty()
 }
 
+test "of all the ways for three trees to use each other, just those with a cycle are refused" {
+  for choices in 0..512 {
+    var text = "", reaches = [[false; 3]; 3]
+    for user in 0..3 {
+      text += " tree t{user} \{"
+      for used in 0..3 {
+        reaches[user][used] = ((choices >> (3 * user + used)) & 1) == 1
+        if reaches[user][used] { text += " use t{used}" }
+      }
+
+      text += " }"
+    }
+
+    for via in 0..3 {
+      for user in 0..3 {
+        for used in 0..3 {
+          if reaches[user][via] and reaches[via][used] { reaches[user][used] = true }
+        }
+      }
+    }
+
+    has_cycle = reaches[0][0] or reaches[1][1] or reaches[2][2]
+    expect mistakes_in(text).map(one => one.contains("uses itself"))
+      == if has_cycle { [true] } else { [] }
+  }
+}
+
 test "a file that doesn't parse is reported without the names that it would have declared" {
   expect mistakes_in(`tree a { use b } tree b`)
     == ["a.bt:1:24: expected `\{`, but found the end of the file"]

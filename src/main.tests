@@ -258,6 +258,35 @@ test "one wrong name or argument, anywhere, is refused there before anything run
   })
 }
 
+// Turns "a.bt:3:14: message" into "a.bt:3: message".
+fn without_column(report: Str) -> Text {
+  (place, message) = report.cut_text(": ")
+  "{place.cut_last(':').0}: {message else ""}"
+}
+
+test "one more use, anywhere, is refused just if a tree then uses itself" (seed: u64)
+    with scenarios {
+  project = written.project(seed)
+  with_project(project, () => {
+    for page in project.pages {
+      for extra in mistakes.extra_uses(page, project.scenario, seed) {
+        write_file(page.name, extra.text)
+        result = run_command("check a.bt other.bt")
+        if extra.reports.is_empty() {
+          expect result
+            == CommandResult { stdout: "No mistakes in 4 trees, 4 actions and 4 facts.\n" }
+        } else {
+          expect result.exit_code == 1 and result.stdout == ""
+          expect extra.reports.has(without_column(result.stderr))
+          expect run_command("run {project.arguments} -t t") == result
+        }
+      }
+
+      write_file(page.name, page.text)
+    }
+  })
+}
+
 table Input | name: Str   | original: [u8] {
   common    | "common.bt" | common
   cover     | "cover.bt"  | cover

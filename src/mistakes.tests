@@ -105,3 +105,44 @@ fn with_wrong_argument(slip: Slip, spot: Spot, scenario: Scenario, edit rng: Rng
   offset = call.name.size + 1 + call.arguments[..at].sum(argument => argument.size + 2)
   Change { text: call.spelled(), offset, complaint: "`{call.arguments[at]}` {complaint}" }
 }
+
+// `text` is the whole file, with one more `use`. `reports` has each way in which the cycle that it
+// makes could be reported, and is empty if it makes none.
+pub data ExtraUse { text: Text, reports: List<Text> }
+
+// Adds a use of each tree in turn, after a random `do` or `use` on the page.
+pub fn extra_uses(page: Page, scenario: Scenario, seed: u64) -> List<ExtraUse> {
+  var rng = random.new(seed), extras = List<ExtraUse>()
+  spots = page.spots.filter(spot => spot.wanted is :action | :tree)
+  for tree in scenario.trees {
+    spot = rng.choice(spots) else break
+    user = spot.inside else break
+    arguments = tree.heading.parameters.map(parameter => "{parameter.kind.values[0]}")
+    call = Call { name: tree.heading.name, arguments }
+    extras.push(ExtraUse {
+      text: "{page.text[..spot.end]} use {call.spelled()} {page.text[spot.end..]}",
+      reports: routes(scenario, call.name, user.name)
+        .flat_map(cycle => reports_of(scenario, cycle)),
+    })
+  }
+
+  extras
+}
+
+// Lists every chain of uses from one tree to another, including both.
+fn routes(scenario: Scenario, from: Str, to: Str) -> List<List<Text>> {
+  start: List<Text> = [from]
+  if from == to { return [start] }
+  drawn.trees_used(scenario.tree(from).body)
+    .flat_map(next => routes(scenario, next, to))
+    .map(rest => start + rest)
+}
+
+// A cycle may be reported at any of its trees. This has each one's file and line, and its message.
+fn reports_of(scenario: Scenario, cycle: [Text]) -> List<Text> {
+  List.filled_by(cycle.size, at => {
+    tree = scenario.tree(cycle[at])
+    route = (cycle[at..] + cycle[..=at]).join(" -> ")
+    "{tree.place}: `{tree.heading.name}` uses itself: {route}\n"
+  })
+}
