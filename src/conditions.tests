@@ -37,3 +37,12 @@ test "a broken condition is refused" {
     ..,
   }
 }
+
+test "a condition may be nested 999 deep, but not 1,000" {
+  (opening, closing) = each(("(", ")"), ("not ", ""), ("(a and ", ")"))
+  expect parsed(opening.repeat(999) + "b" + closing.repeat(999)) succeeds
+  expect parsed(opening.repeat(1000) + "b" + closing.repeat(1000)) fails Problem {
+    message: "this condition is nested too deeply",
+    ..,
+  }
+}

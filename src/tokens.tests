@@ -12,6 +12,15 @@ test "a call has one spelling, however it's laid out" {
 
 test "a name may begin with a keyword" { expect read_call("double_back") == "double_back" }
 
+test "a name is ASCII letters, digits and `_`, and isn't a keyword" {
+  expect read_call("AZ_az_09") == "AZ_az_09"
+  expect read_call("é") == "a.bt:1:1: expected an action, but found the character U+00E9"
+  words = "action and choice do fact interruptible kind not or otherwise sequence step tree until"
+  for word in "{words} use wait when".words() {
+    expect read_call(word) == "a.bt:1:1: expected an action, but found the keyword `{word}`"
+  }
+}
+
 test "a mistake says where it is and what was there" {
   expect read_call("") == "a.bt:1:1: expected an action, but found the end of the file"
   expect read_call("\n  wait") == "a.bt:2:3: expected an action, but found the keyword `wait`"

@@ -49,3 +49,15 @@ expect_last_line 'No mistakes in 1 tree, 0 actions and 0 facts.'
 tr '\n' ' ' < long.bt > one_line.bt
 "$PROGRAM" check one_line.bt > out
 expect_last_line 'No mistakes in 1 tree, 1 action and 0 facts.'
+
+# The deepest condition that's accepted, which is then filled in, printed and tried.
+awk 'BEGIN {
+  print "fact on  action go  tree t { wait until"
+  for (i = 0; i < 999; i++) print "(on and"
+  print "on"
+  for (i = 0; i < 999; i++) print "or on)"
+  print "do go }"
+}' > condition.bt
+echo 'step  step on is true' > timeline
+"$PROGRAM" run condition.bt -t timeline --summary > out
+expect_last_line 'Unvisited: 0 of 3 lines'
