@@ -238,6 +238,10 @@ pub fn Library.root(self, asked_for: Str?) -> Call {
 }
 
 fn Library.parse_root(self, text: Str) -> Call {
+  claim if succeeds and has_known_kinds(@declarations) {
+    is_right_call(@declarations, result, :tree, [])
+  }
+
   option = Source { name: "--tree", text }
   var input = Tokens.new(option)
   call = input.call("a tree")
