@@ -44,6 +44,21 @@ test "a name has one meaning" {
     == ["a.bt:1:8: `jog` is a value, so it can't also name a parameter"]
 }
 
+test "no parameter of any declaration is named like a value, or like an earlier one" {
+  (keyword, body) = each(("fact", ""), ("action", ""), ("tree", `{ }`))
+  at = each(0..3)
+  var names: List<Text> = ["x", "y", "z"]
+  names[at] = each("keeper", "sprint", "w")
+  text = "{keyword} f(w: End,\n{names.map(name => "{name}: Pace").join(",\n")}) {body}"
+  complaint = if names[at] == "w" {
+    "is already declared at a.bt:1"
+  } else {
+    "is a value, so it can't also name a parameter"
+  }
+
+  expect mistakes_in(text) == ["a.bt:{at + 2}:1: `{names[at]}` {complaint}"]
+}
+
 test "an unknown kind is reported once" {
   expect mistakes_in(`action f(x: Edn) tree a { do f(keeper) }`)
     == ["a.bt:1:13: `Edn` isn't declared as a kind"]

@@ -40,6 +40,60 @@ test "a statement in the wrong place is refused" {
   expect mistake_in(`tree t { choice { do a  when b { } otherwise { } } }`) == "no mistake"
 }
 
+const branches: List<Text> = [`when a { }`, `otherwise { }`]
+
+const plain_statements: List<Text> = [
+  "do a",
+  "use a",
+  "wait until a",
+  `sequence { }`,
+  `choice { do a }`,
+  `interruptible choice { otherwise { } }`,
+]
+
+// Returns the mistake in a tree whose second line is `statement`, with `before` on its first.
+fn mistake_after(before: Str, statement: Str) -> Text {
+  unclosed = 1 + before.count("\{") - before.count("}")
+  mistake_in("tree t \{ {before}\n{statement}{"}".repeat(unclosed)}")
+}
+
+test "each statement is accepted in just the blocks where it belongs" {
+  for statement in branches + plain_statements {
+    is_branch = branches.has(statement)
+    for before in ["", "do a", `sequence {`, `choice { when a {`, `choice { otherwise {`] {
+      expect mistake_after(before, statement)
+        == if is_branch {
+          "a.bt:2:1: `when` and `otherwise` belong directly inside a choice"
+        } else {
+          "no mistake"
+        }
+    }
+
+    for before in [`choice {`, `choice { do a`, `choice { choice { otherwise { } }`] {
+      expect mistake_after(before, statement) == "no mistake"
+    }
+
+    for before in [`interruptible choice {`, `interruptible choice { when a { }`] {
+      expect mistake_after(before, statement)
+        == if is_branch {
+          "no mistake"
+        } else {
+          "a.bt:2:1: a branch of an interruptible choice begins with `when` or `otherwise`"
+        }
+    }
+
+    for before in [`choice { otherwise { }`, `interruptible choice { otherwise { do a }`] {
+      expect mistake_after(before, statement)
+        == "a.bt:2:1: `otherwise` has to be the last branch of its choice"
+    }
+  }
+}
+
+test "neither sort of choice can be empty" {
+  expect mistake_after("", each(`choice { }`, `interruptible choice { }`))
+    == "a.bt:2:1: a choice needs at least one branch"
+}
+
 test "unfinished input is refused" {
   expect mistake_in(`tree t { do a`)
     == "a.bt:1:14: expected a statement, such as `do`, or `}`, but found the end of the file"
