@@ -33,7 +33,6 @@ pub fn History.record(edit self, events: [Event]) {
 
   @step_count += 1
   for at, event in events {
-    invariant @visits.size == (old @visits).size
     invariant every node in 0..@visits.size {
       adds(@visits[node], (old @visits)[node], events[..at], node, @step_count)
     }
@@ -70,10 +69,6 @@ proof fn ends_the_last(before: [Visit], after: [Visit], step: Int, change: Chang
   require before[after.size - 1].ending is none
   require after[after.size - 1].ending is some(end) and end.step == step and end.change == change
   claim endings(after) == endings(before) + [(step, change)]
-
-  last = after.size - 1
-  prove before == before[..last] + [before[last]]
-  prove after == before[..last] + [after[last]]
 }
 
 pub fn History.is_unvisited(self, node: Int) -> Bool { @visits[node].is_empty() }

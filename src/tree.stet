@@ -103,7 +103,6 @@ pub fn Tree.path_from(self, node: Int) -> List<Int> {
 
   var path: List<Int> = [node]
   while @nodes[path[path.size - 1]].parent is some(parent) {
-    invariant path.size > 0 and 0 <= path[path.size - 1] <= node < @nodes[path[path.size - 1]].end
     invariant every at in 0..@nodes.size {
       path.has(at) == (path[path.size - 1] <= at <= node < @nodes[at].end)
     }
