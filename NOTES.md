@@ -18,6 +18,7 @@
 - An interrupted branch loses its progress, and starts from its top the next time.
 - If nested interruptible choices could both switch in one step, the outer one does.
 - An outcome for an action that wasn't already running is listed as ignored in its step, and isn't kept for later. It isn't a mistake, so one timeline can serve several trees.
+- A kind that doesn't exist is reported where a parameter names it, and not at the calls that use that parameter.
 - A step can't give the same fact or action twice, and a timeline needs at least one step.
 - An action that's running when the timeline ends is shown as still running, and isn't canceled.
 - An empty block succeeds at once, but a choice needs at least one branch.
