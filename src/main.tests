@@ -180,6 +180,20 @@ test "a step's title can't control the terminal" with scenarios {
   })
 }
 
+test "a comment ends with its line, even where lines end with just a CR" with scenarios {
+  with_examples(() => {
+    write_file("bad.bt", "# First slip\rtree slip \{\r  do sledge\r}")
+    expect run_command("check bad.bt") == CommandResult {
+      exit_code: 1,
+      stderr: "bad.bt:3:6: `sledge` isn't declared as an action\n",
+    }
+
+    write_file("t", "step  # The bowler runs in.\rstep\r  catch_on is true\r")
+    expect run_command("run common.bt cover.bt -t t").stdout
+      .contains("Step 2\n  Given: catch_on is true\n  Fielder: walk_in canceled, dive started\n")
+  })
+}
+
 test "the summary tells the uses of a shared tree apart" with scenarios {
   with_examples(() => {
     write_file("t", drive)
