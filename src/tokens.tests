@@ -28,3 +28,15 @@ test "a mistake says where it is and what was there" {
   expect read_call("throw(a,)") == "a.bt:1:9: expected an argument, but found `)`"
   expect read_call("\u{1b}") == "a.bt:1:1: expected an action, but found the character U+001B"
 }
+
+test "a comment hides any other character, but never the line after it" {
+  for code in 0..0x3000 {
+    c = try Char.of(u32(code))
+    expect read_call("# a{c}dive\nchase") == match code {
+      0x0a | 0x0d => "dive"
+      0x2028 => "a.bt:1:4: expected an action, but found the character U+2028"
+      0x2029 => "a.bt:1:4: expected an action, but found the character U+2029"
+      else => "chase"
+    }
+  }
+}

@@ -2,13 +2,16 @@
 import random { Rng }
 import ./drawn { Call, Definition, Heading, Kind, Scenario, Statement, Step, Test }
 
-const gaps: List<Text> = [" ", " ", " ", " ", " ", "\t", "\n", "\n  ", "\r\n", " # é do }\n"]
+// Each "\n" in a gap is written as any one of the line ends.
+const gaps: List<Text> = [" ", " ", " ", " ", " ", "\t", "\n", "\n  ", "#\n#\n", " # é do }\n"]
+const line_ends: List<Text> = ["\n", "\r\n", "\r"]
 
 pub type Page {
   pub readonly name: Text,
   pub readonly text: Text = "",
   pub readonly spots: List<Spot> = [],
   line: Int = 1,
+  line_start: Int = 0,
   declaring: Heading? = none,
   rng: Rng,
 }
@@ -72,7 +75,8 @@ fn tree_option(scenario: Scenario) -> Text {
 
 fn Page.gap(edit self) {
   gap = gaps[@rng.below(gaps.size)]
-  @text += gap
+  @text += gap.replace("\n", line_ends[@rng.below(line_ends.size)])
+  if gap.cut_last('\n').1 is some(indent) { @line_start = @text.size - indent.size }
   @line += gap.count("\n")
 }
 
@@ -151,7 +155,7 @@ fn Page.call(edit self, call: Call, wanted: Wanted) {
   @gap()
   start = @text.size
   line = @line
-  column = 1 + @text[(@text.find_last('\n') else -1) + 1..].char_count()
+  column = 1 + @text[@line_start..].char_count()
   @text += call.name
   has_parentheses = not call.arguments.is_empty() or (wanted is not :kind and @rng.below(8) == 0)
   if has_parentheses { @mark("(") }
