@@ -24,6 +24,7 @@
 - An empty block succeeds at once, but a choice needs at least one branch.
 - A `when` whose condition was only ever false counts as unvisited.
 - `not` binds tightest, then `and`, then `or`. A condition that's nested 1,000 deep or more is refused.
+- A line ends with LF, CR LF or CR. Unicode's line and paragraph separators are refused, even in a comment, unless they're in a step's title.
 - Names are ASCII letters, digits and `_`, and aren't keywords. Kinds, facts, actions and trees can't share a name, and a parameter can't be named like a value.
 - The printed tree has one row for each statement, with its arguments filled in, and no comments or braces.
 - Expansion has no limit but memory, and trees that each use the next one twice double in size at each level. `check` doesn't expand.

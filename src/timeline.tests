@@ -53,7 +53,11 @@ test "a right entry isn't blamed for repeating a wrong one" {
 test "a mistake of syntax is refused" {
   expect mistakes_in("") == ["t:1:1: expected `step`, but found the end of the file"]
   expect mistakes_in("dive fails") == ["t:1:1: expected `step`, but found `dive`"]
-  expect mistakes_in("step \"Edged\nstep \"") == ["t:1:6: this quote isn't closed on its line"]
+  for line_end in ["\n", "\r\n", "\r"] {
+    expect mistakes_in("step \"Edged{line_end}step \"")
+      == ["t:1:6: this quote isn't closed on its line"]
+  }
+
   expect mistakes_in("step catch_on is on")
     == ["t:1:18: expected `true` or `false`, but found `on`"]
   expect mistakes_in("step dive ends")

@@ -3,7 +3,7 @@ import scan
 import ./source { Place, Problem, Source }
 
 const word_bytes = ascii_set_where(c => c is 'a'..='z' | 'A'..='Z' | '0'..='9' | '_')
-const quote_or_newline = ascii_set("\"\n")
+const quote_or_line_end = ascii_set("\"\n\r")
 
 const keywords: List<Text> = [
   "action", "and", "choice", "do", "fact", "interruptible", "kind", "not", "or", "otherwise",
@@ -25,24 +25,37 @@ pub type Tokens { scanner: scan.Scanner, counted: Place, counted_offset: Size = 
 
 pub fn Tokens.new(source: Source) -> Tokens {
   text = source.text.trim_prefix("\u{feff}")
-  Tokens {
-    scanner: scan.new(text, scan.Comments { line: "#" }),
-    counted: Place { file: source.name, line: 1, column: 1 },
+  Tokens { scanner: scan.new(text), counted: Place { file: source.name, line: 1, column: 1 } }
+}
+
+// Skips spaces and comments. The scanner's own comments won't do, since only an LF ends them.
+fn Tokens.skip_gap(edit self) {
+  while @scanner.skip_to_token() == '#' {
+    // Only some editors break a line at the last two, so those are left to be refused.
+    _ = @scanner.eat_chars_while(c => c is not '\n' | '\r' | '\u{2028}' | '\u{2029}')
   }
 }
 
-pub fn Tokens.is_at_end(edit self) -> Bool { @scanner.skip_to_token() is none }
+pub fn Tokens.is_at_end(edit self) -> Bool {
+  @skip_gap()
+  @scanner.is_at_end()
+}
 
 // Returns where the next token starts.
 pub fn Tokens.place(edit self) -> Place {
-  _ = @scanner.skip_to_token()
+  @skip_gap()
+  var is_after_cr = false
   for c in @scanner.text_since(@counted_offset).chars {
-    if c == '\n' {
-      @counted.line += 1
-      @counted.column = 1
-    } else {
-      @counted.column += 1
+    match c {
+      '\n' if is_after_cr => {}
+      '\n' | '\r' => {
+        @counted.line += 1
+        @counted.column = 1
+      }
+      else => @counted.column += 1
     }
+
+    is_after_cr = c == '\r'
   }
 
   @counted_offset = @scanner.offset()
@@ -50,10 +63,16 @@ pub fn Tokens.place(edit self) -> Place {
 }
 
 // Consumes a whole word if it comes next.
-pub fn Tokens.eat_word(edit self, word: Str) -> Bool { @scanner.eat_keyword(word, word_bytes) }
+pub fn Tokens.eat_word(edit self, word: Str) -> Bool {
+  @skip_gap()
+  @scanner.eat_keyword(word, word_bytes)
+}
 
 // Consumes a punctuation mark if it comes next.
-pub fn Tokens.eat(edit self, mark: Str) -> Bool { @scanner.eat_token(mark) }
+pub fn Tokens.eat(edit self, mark: Str) -> Bool {
+  @skip_gap()
+  @scanner.eat(mark)
+}
 
 pub fn Tokens.expect_word(edit self, word: Str) {
   if not @eat_word(word) { fail @expected("`{word}`") }
@@ -96,7 +115,7 @@ pub fn Tokens.name(edit self, wanted: Str) -> Name {
 pub fn Tokens.quoted(edit self) -> Text? {
   place = @place()
   if not @eat("\"") { return none }
-  text: Text = @scanner.eat_until_one_of(quote_or_newline)
+  text: Text = @scanner.eat_until_one_of(quote_or_line_end)
   if not @scanner.eat("\"") {
     fail Problem { place, message: "this quote isn't closed on its line" }
   }
