@@ -31,3 +31,11 @@ expect_text err 'no such file or folder'
 
 expect_exit 0 "$PROGRAM" --help
 expect_text out usage
+
+without_stdout() { "$@" >&-; }
+
+echo step > timeline
+for command in check show 'run -t timeline'; do
+  expect_exit 2 without_stdout "$PROGRAM" $command slip.bt
+  expect_text err 'fielder: "standard output": '
+done
