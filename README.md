@@ -10,7 +10,7 @@ Build it with `stet release -o out/fielder`. Then:
 
 `check` looks for mistakes, `show` prints a tree with its shared trees expanded, and `run` follows a timeline. `run --summary` prints only the summary. `show` and `run` use the one tree that has no parameters and that no other uses, unless `--tree` names another.
 
-The exit code is 1 for mistakes in a file, which are listed as `file:line:column: message`, and 2 for a wrong command line or a file that can't be read.
+The exit code is 1 for mistakes in a file, which are listed as `file:line:column: message`, and 2 for a wrong command line, a file that can't be read or output that can't be written.
 
 ## Tree files
 

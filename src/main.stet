@@ -33,7 +33,7 @@ Show is cli.Cli { tree as "--tree NAME" }
 Run is cli.Cli { timeline as "-t --timeline FILE", tree as "--tree NAME" }
 
 const mistake_in_input: u8 = 1
-const cannot_start: u8 = 2
+const cannot_run: u8 = 2
 
 fn read_source(file: cli.File) -> Source {
   Source { name: printf.replace_control_chars(file.text()), text: io.read_text(file.path()) }
@@ -46,7 +46,7 @@ fn check(files: [cli.File]) {
   trees = loaded.count(:tree).with_noun("tree", "trees")
   actions = loaded.count(:action).with_noun("action", "actions")
   facts = loaded.count(:fact).with_noun("fact", "facts")
-  Console.print("No mistakes in {trees}, {actions} and {facts}.")
+  io.with_stdout(print => print("No mistakes in {trees}, {actions} and {facts}.\n"))
 }
 
 fn show(files: [cli.File], options: Show) {
@@ -94,9 +94,9 @@ fn main() -> u8 {
       }
       NoRoot(e) => {
         io.print_error("fielder: {e.message}")
-        cannot_start
+        cannot_run
       }
-      io.Error(e) => io.report(cannot_start, "fielder: {e}")
+      io.Error(e) => io.report(cannot_run, "fielder: {e}")
     }
   }
 
