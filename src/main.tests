@@ -327,3 +327,21 @@ test "damaged input is run or refused with a message" (
     }
   })
 }
+
+fn main_in_little_memory() -> u8 {
+  tasks.isolated(
+    limits: tasks.Limits { memory: 4 << 20 },
+    () => main(),
+  ) catch tasks.StopReport(stop) {
+    io.report(102, "{stop}")
+  }
+}
+
+test "show doesn't hold all of a deeply indented tree's text in memory" with scenarios {
+  scenarios.run(main_in_little_memory, autostart: false, () => {
+    write_file("a.bt", "tree t \{{"sequence \{".repeat(3000)}{"}".repeat(3001)}")
+    result = run_command("show a.bt")
+    expect (result.exit_code, result.stderr) == (0, "")
+    expect result.stdout.count("\n") == 3001
+  })
+}
