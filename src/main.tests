@@ -345,3 +345,24 @@ test "show doesn't hold all of a deeply indented tree's text in memory" with sce
     expect result.stdout.count("\n") == 3001
   })
 }
+
+// Each of these has 3,000 statements, which are printed as 9 MB or more.
+fn sprawling_trees() -> List<Text> {
+  chain = List.filled_by(3000, at => "tree t{at} \{ use t{at + 1} }").join("\n")
+  [
+    "tree t \{ {"choice \{ otherwise \{".repeat(1500)} {"}".repeat(3000)} }",
+    "{chain} tree t3000 \{ }",
+    "fact on  tree t \{ wait until not on {"or on ".repeat(1000)} {`sequence { } `.repeat(2999)} }",
+  ]
+}
+
+test "no listing takes memory for its indents or its padding" with scenarios {
+  trees = each(sprawling_trees())
+  (command, line_count) = each(("show", 3001), ("run -t t --summary", 3003), ("run -t t", 6006))
+  scenarios.run(main_in_little_memory, autostart: false, () => {
+    write_file("a.bt", trees)
+    write_file("t", "step")
+    result = run_command("{command} a.bt")
+    expect (result.exit_code, result.stderr, result.stdout.count("\n")) == (0, "", line_count)
+  })
+}
