@@ -52,7 +52,7 @@ fn check(files: [cli.File]) {
 fn show(files: [cli.File], options: Show) {
   loaded = load(files)
   tree = expand.expand(loaded, loaded.root(options.tree))
-  io.with_stdout(print => print(Listing.of(tree).plain()))
+  io.with_stdout(print => Listing.of(tree).print_plain(print))
 }
 
 fn run(files: [cli.File], options: Run) {
@@ -68,11 +68,11 @@ fn run(files: [cli.File], options: Run) {
       history.record(events)
       if options.summary { continue }
       print(report.step_heading(tree, at + 1, step, events))
-      print(listing.at_step(tree, events, fielder.running))
+      listing.print_step(tree, events, fielder.running, print)
       print("\n")
     }
 
-    print(listing.summary(history))
+    listing.print_summary(history, print)
   })
 }
 

@@ -5,27 +5,37 @@ import ./history { History, Visit }
 import ./timeline { Outcome, Step }
 import ./tree { Tree }
 
-// The lines of a tree, laid out once and then annotated for each step.
-pub type Listing { rows: List<Text>, width: Int }
+// The lines of a tree, laid out once and then annotated for each step. Indents and padding can be
+// far larger than the tree, so they're only added to one row at a time, as it's printed.
+pub type Listing { rows: List<Row>, width: Int }
+
+type Row { place: Text, indent: Int, label: Text }
+
+fn Row.width(self) -> Int { @place.char_count() + @indent + @label.char_count() }
+
+fn Row.text(self) -> Text { "{@place}{" ".repeat(@indent)}{@label}" }
 
 pub fn Listing.of(tree: Tree) -> Listing {
   places = tree.nodes.map(node => node.line.place.file_and_line())
-  place_width = widest(places)
-  var rows = List<Text>()
+  place_width = widest(places.map(place => place.char_count()))
+  var rows = List<Row>()
   for at, node in tree.nodes {
-    rows.push("{places[at].pad_end(place_width)}  {"  ".repeat(node.line.depth)}{node.line.label}")
+    place = places[at].pad_end(place_width)
+    rows.push(Row { place, indent: 2 * (node.line.depth + 1), label: node.line.label })
   }
 
-  Listing { width: widest(rows), rows }
+  Listing { width: widest(rows.map(row => row.width())), rows }
 }
 
-fn widest(texts: [Text]) -> Int { texts.map(text => text.char_count()).max() else 0 }
+fn widest(widths: [Int]) -> Int { widths.max() else panic("a tree has at least one line") }
 
-pub fn Listing.plain(self) -> Text { @rows.map(row => "{row}\n").join("") }
+pub fn Listing.print_plain<E>(self, print: fn([u8]) fails E) {
+  for row in @rows { print("{row.text()}\n") }
+}
 
-fn Listing.row(self, at: Int, marker: Char, note: Str) -> Text {
-  if note.is_empty() { return "{marker} {@rows[at]}\n" }
-  "{marker} {@rows[at].pad_end(@width)}  {note}\n"
+fn Listing.annotated(self, at: Int, marker: Char, note: Str) -> Text {
+  text = @rows[at].text()
+  if note.is_empty() { "{marker} {text}\n" } else { "{marker} {text.pad_end(@width)}  {note}\n" }
 }
 
 table describe_change(change: Change) -> Str {
@@ -69,7 +79,13 @@ fn labeled(label: Str, items: [Text]) -> Text {
 }
 
 // Marks the active path with `>`, and notes what happened to each line in a step.
-pub fn Listing.at_step(self, tree: Tree, events: [Event], running: Int?) -> Text {
+pub fn Listing.print_step<E>(
+  self,
+  tree: Tree,
+  events: [Event],
+  running: Int?,
+  print: fn([u8]) fails E,
+) {
   var notes = List.filled(@rows.size, List<Str>()), markers = List.filled(@rows.size, ' ')
   for event in events { notes[event.node].push(describe_change(event.change)) }
   if running is some(leaf) {
@@ -77,28 +93,24 @@ pub fn Listing.at_step(self, tree: Tree, events: [Event], running: Int?) -> Text
     if notes[leaf].is_empty() { notes[leaf].push("still running") }
   }
 
-  var text = ""
-  for at, note in notes { text += @row(at, markers[at], note.join(", ")) }
-  text
+  for at, note in notes { print(@annotated(at, markers[at], note.join(", "))) }
 }
 
 // Notes the steps in which each line ran, and marks the lines that never did with `!`.
-pub fn Listing.summary(self, history: History) -> Text {
-  var text = "Summary of {history.step_count.with_noun("step", "steps")}\n", unvisited = 0
+pub fn Listing.print_summary<E>(self, history: History, print: fn([u8]) fails E) {
+  print("Summary of {history.step_count.with_noun("step", "steps")}\n")
+  var unvisited = 0
   for at, visits in history.visits {
     if history.is_unvisited(at) {
       unvisited += 1
-      text += @row(at, '!', "unvisited")
+      print(@annotated(at, '!', "unvisited"))
     } else {
-      text += @row(
-        at,
-        ' ',
-        visits.map(visit => describe_visit(visit, history.step_count)).join(", "),
-      )
+      note = visits.map(visit => describe_visit(visit, history.step_count)).join(", ")
+      print(@annotated(at, ' ', note))
     }
   }
 
-  text + "Unvisited: {unvisited.with_commas()} of {@rows.size.with_noun("line", "lines")}\n"
+  print("Unvisited: {unvisited.with_commas()} of {@rows.size.with_noun("line", "lines")}\n")
 }
 
 fn describe_visit(visit: Visit, step_count: Int) -> Text {
