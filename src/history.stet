@@ -12,6 +12,7 @@ pub type History { pub readonly visits: List<List<Visit>>, pub readonly step_cou
 pub fn History.new(node_count: Size) -> History {
   claim result.step_count == 0 and result.visits.size == node_count
   claim every visits in result.visits { visits.is_empty() }
+  claim every node in 0..node_count { result.is_unvisited(node) }
 
   History { visits: List.filled(node_count, List<Visit>()) }
 }
