@@ -12,6 +12,7 @@ pub type Library {
   pub readonly declarations: Map<Text, Declaration> = Map(),
   values: Set<Text> = Set(),  // of every kind
 }
+  claim every name, declaration in @declarations { declaration.name.text == name }
 
 pub table Category | with_article: Str {
   kind             | "a kind"
@@ -219,6 +220,14 @@ pub data NoRoot { message: Text }
 // Chooses the tree to follow: the one that's asked for, as in "return_ball(keeper)", or else the
 // only one that has no parameters and that no other tree uses.
 pub fn Library.root(self, asked_for: Str?) -> Call {
+  // However it's chosen, it's a declared tree with the right arguments.
+  claim if succeeds and has_known_kinds(@declarations) {
+    is_right_call(@declarations, result, :tree, [])
+  }
+
+  // A wrong --tree is refused, and no other tree is put in its place.
+  claim if succeeds and asked_for is some(text) { Library.parse_root(_, text) returned result }
+
   if asked_for is some(text) {
     return @parse_root(text) catch problem { fail NoRoot { message: "--tree: {problem.message}" } }
   }
