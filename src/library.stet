@@ -30,6 +30,11 @@ pub fn load(sources: [Source]) -> Library {
     }
   }
 
+  // Otherwise an argument could be checked as one parameter, and filled in as another.
+  claim if succeeds {
+    every _, declaration in result.declarations { has_distinct_parameters(declaration) }
+  }
+
   var declarations = List<Declaration>(), problems = List<Problem>()
   for source in sources {
     declarations += syntax.parse(source) catch problem {
@@ -48,7 +53,9 @@ fn checked(declarations: [Declaration]) -> Library {
   claim if succeeds {
     holds_just(result.declarations, declarations)
       and has_known_kinds(result.declarations)
-      and every declaration in declarations { has_right_calls(result.declarations, declaration) }
+      and every declaration in declarations {
+        has_right_calls(result.declarations, declaration) and has_distinct_parameters(declaration)
+      }
   }
 
   var library = Library {}
@@ -91,6 +98,7 @@ fn repeated(names: [Name]) -> List<Problem> {
 
 fn Library.check_declaration(self, declaration: Declaration) -> List<Problem> {
   claim if result.is_empty() { are_of_known_kinds(@declarations, declaration.parameters) }
+  claim if result.is_empty() { has_distinct_parameters(declaration) }
   claim if result.is_empty() and has_known_kinds(@declarations) {
     has_right_calls(@declarations, declaration)
   }

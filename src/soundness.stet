@@ -9,6 +9,10 @@ spec fn are_distinct(names: [Name]) -> Bool {
   }
 }
 
+spec fn has_distinct_parameters(declaration: Declaration) -> Bool {
+  are_distinct(declaration.parameters.map(parameter => parameter.name))
+}
+
 spec fn holds_just(all: Declarations, declarations: [Declaration]) -> Bool {
   all.size == declarations.size and every at, entry in all.entry_list() {
     entry.key == declarations[at].name.text and identical(entry.value, declarations[at])
