@@ -27,3 +27,8 @@ pub fn spell(call: Call, bindings: Bindings) -> Text {
 
   tokens.spell_call(call.name.text, argument_values(call, bindings))
 }
+
+// A timeline's entry is matched with a tree's fact or action by its text, so both spell it alike.
+pub proof fn spelled_as_in_a_tree(entry: Call) {
+  claim entry.spelled().bytes == spelling_in(entry, Scope())
+}
