@@ -41,6 +41,11 @@ pub fn advance(tree: Tree, running: Int?, world: World) -> Turn {
     not is_finished(tree, world, leaf)
   }
 
+  // The tree starts at no other time, so one that ends waits for the next step.
+  claim every at, event in result.events {
+    if is_try(event) and is_root(tree, event.node) { at == 0 and running is none }
+  }
+
   // A `when` starts only if its condition holds, and a wait only succeeds if its own does.
   claim every event in result.events { obeys_condition(tree, world, event) }
 
@@ -232,6 +237,7 @@ spec fn leads_to(tree: Tree, world: World, event: Event, next: Event) -> Bool {
     and keeps_priority(tree, event, next)
     and obeys_condition(tree, world, next)
     and (next.change is :started or not is_action(tree, next.node))
+    and not (is_try(next) and is_root(tree, next.node))
 }
 
 // How far down the tree the fielder has got after an event. Within `follow`, it never moves up.

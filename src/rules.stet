@@ -61,10 +61,12 @@ spec fn given_ending(tree: Tree, world: World, leaf: Int) -> Change {
   }
 }
 
+spec fn is_root(tree: Tree, at: Int) -> Bool {
+  0 <= at < tree.nodes.size and tree.nodes[at].parent is none
+}
+
 spec fn ends_the_tree(tree: Tree, event: Event) -> Bool {
-  0 <= event.node < tree.nodes.size
-    and tree.nodes[event.node].parent is none
-    and event.change is :succeeded | :failed | :passed_over
+  is_root(tree, event.node) and event.change is :succeeded | :failed | :passed_over
 }
 
 spec fn is_action(tree: Tree, at: Int) -> Bool {
