@@ -100,6 +100,15 @@ pub fn advance(tree: Tree, running: Int?, world: World) -> Turn {
     }
   }
 
+  // Each is interrupted once, from the inside out, straight after what was running has ended.
+  claim every at, event in result.events {
+    if event.change is :interrupted {
+      result.events.get(at - 1) is some(inner)
+        and event.node < inner.node
+        and (at == 1 or inner.change is :interrupted)
+    }
+  }
+
   // Whatever the reason, no action ends twice or is dropped without ending.
   claim is_paired(tree, running, result)
 
@@ -196,6 +205,7 @@ fn interrupted_blocks(tree: Tree, leaf: Int, branch: Int) -> List<Event> {
     event.change is :interrupted and 0 <= event.node < leaf and not is_leaf(tree, event.node)
   }
 
+  claim every at in 1..result.size { result[at].node < result[at - 1].node }
   claim every block in 0..tree.nodes.size {
     result.has(Event { node: block, change: :interrupted })
       == (branch < block < leaf < tree.nodes[block].end)
