@@ -153,7 +153,7 @@ spec fn due_branch(tree: Tree, choice: Int, event: Event) -> Int? {
 }
 
 // A choice's branch is only tried when it's due. The choice only fails after its last branch, and
-// only succeeds straight after one of them, unless it has none, which the parser refuses.
+// only succeeds straight after one of them.
 spec fn keeps_priority(tree: Tree, previous: Event?, event: Event) -> Bool {
   if not 0 <= event.node < tree.nodes.size { return false }
   node = tree.nodes[event.node]
@@ -165,7 +165,7 @@ spec fn keeps_priority(tree: Tree, previous: Event?, event: Event) -> Bool {
     return previous is some(cause) and due_branch(tree, event.node, cause) == node.end
   }
 
-  if event.change is :succeeded and is_choice(tree, event.node) and node.end > event.node + 1 {
+  if event.change is :succeeded and is_choice(tree, event.node) {
     previous is some(cause) and is_of_child(tree, event.node, cause) and cause.change is :succeeded
   }
 }

@@ -22,7 +22,11 @@ pub data Node { line: Line, parent: Int?, end: Int }
 pub fn Node.is_leaf(self) -> Bool { @line.role is :action(_) | :wait(_) }
 
 pub type Tree { pub readonly nodes: List<Node> }
-  where nodes.size > 0, every at, node in nodes { not node.is_leaf() or node.end == at + 1 }
+  where nodes.size > 0,
+    every at, node in nodes { not node.is_leaf() or node.end == at + 1 },
+    every at, node in nodes {
+      node.line.role is not :choice | :interruptible_choice or node.end > at + 1
+    }
   claim is_nested(@nodes, @nodes.size)
 
 // The nodes' ranges nest, and a node's parent is the innermost one that it's inside.
