@@ -131,6 +131,24 @@ test "a branch that failed interrupts again if its condition still holds" {
     == ["dive started", "dive failed, walk_in started", "walk_in canceled, dive started"]
 }
 
+// NOTES.md asks whether this is wanted.
+test "a branch that fails at once restarts the one below it in every step" {
+  trees = `
+    tree t {
+      interruptible choice {
+        when ball_coming { choice { when catch_on { do dive } } }
+        otherwise { do chase  do pick_up }
+      }
+    }
+    `
+  expect actions(trees, ["ball_coming is true", "", "", "chase succeeds"]) == [
+    "chase started",
+    "chase canceled, chase started",
+    "chase canceled, chase started",
+    "chase succeeded, chase started",
+  ]
+}
+
 test "when nested choices both want to switch, the outer one does, with one cancel" {
   trees = `
     tree t { interruptible choice { when catch_on { do dive } otherwise { use field } } }
