@@ -92,21 +92,23 @@ The proofs begin with files that have been parsed, and end before anything is pr
 
 **Checking** (src/library.stet)
 
-- Tree files are refused if any statement or parameter has an unknown name, a name of the wrong sort, or arguments of the wrong number or kind, or if a kind, fact, action or tree is declared twice. A wrong `--tree` is refused too.
+- Tree files are refused if any statement or parameter has an unknown name, a name of the wrong sort, or arguments of the wrong number or kind, if a kind, fact, action or tree is declared twice, or if one has two parameters of the same name.
+- The tree to follow is a declared one, with the right arguments. A wrong `--tree` is refused, and no other tree is put in its place.
 - Once all the kinds are known, the check of one name and its arguments passes if they're right, and only then. Timelines use the same check, but that they use it on every entry is only tested.
 
 **Expanding** (src/expand.stet, src/tree.stet)
 
 - Each use of a shared tree gets its own copy of the whole body, in order, inside that use. The copy's actions and conditions have that use's arguments, by position, and no other's. All of a fielder's progress is the one line that it's on, so each use has its own.
+- A timeline spells a fact or an action just as an expanded tree does (src/arguments.stet).
 
 **Taking a step,** for every expanded tree and all facts and outcomes (src/engine.stet)
 
 - Facts start false, and last until a step changes them. An outcome only counts in its own step. Each step goes on from where the last one stopped.
 - `not`, `and` and `or` have their usual meanings (src/conditions.stet).
-- An idle tree starts from its top. A step only stops at an action, at a wait whose condition is false, or at the end of the tree, and it never loops forever.
+- An idle tree starts from its top, and a tree starts at no other time. A step only stops at an action, at a wait whose condition is false, or at the end of the tree, and it never loops forever.
 - A `when` starts only if its condition holds, and is passed over only if it doesn't. A wait succeeds as soon as its condition holds, and never fails.
 - A running action ends with the outcome that the timeline gives it, and no action succeeds or fails otherwise.
-- If a higher branch of an interruptible choice has a condition that holds, the highest such branch is the first thing to start in that step. Just the blocks between that choice and what was running are interrupted. Nothing else cancels or interrupts anything.
+- If a higher branch of an interruptible choice has a condition that holds, the highest such branch is the first thing to start in that step. Just the blocks between that choice and what was running are interrupted, once each. Nothing else cancels or interrupts anything.
 - The action or wait that it takes over from is canceled exactly once, before anything starts, unless it finished in that step. None ends twice, or is dropped without ending.
 - Unless it's interrupted, the fielder stays on an unfinished action or wait, and never goes back to an earlier line until the tree has ended. A sequence's child starts only at the sequence's start or on the success of the child before it. A sequence succeeds only after its last child, and fails only when a child does.
 - Apart from such a switch, a choice tries a branch only at its own start or on the failure of the branch before it. It succeeds only when a branch does, and fails only after its last one.
@@ -117,11 +119,11 @@ The proofs begin with files that have been parsed, and end before anything is pr
 
 **Only tested**
 
-- Parsing, including how a condition is grouped and where a statement may stand.
+- Parsing, including how a condition is grouped and where a statement may stand, and gathering the declarations of all the files.
 - That a tree that uses itself is refused. Expanding relies on that to come to an end.
-- That files with no mistake are accepted, the rules for naming parameters and values, and each message's words and place.
-- Finding the tree to follow, handing each step from the timeline to the fielder and the record, and all the printed text.
+- That files with no mistake are accepted, the rules that a kind's values differ and that no parameter is named like one, and each message's words and place.
+- Which tree is followed without `--tree`, handing each step from the timeline to the fielder and the record, and all the printed text.
 
-Besides examples, all that `show` and `run` print is compared with a separate, plain behavior tree (src/model.tests), on random trees, conditions, arguments, layouts and timelines. One wrong name or argument is planted at random places in those files, and has to be reported there and nowhere else. An added `use` has to be refused just if it makes a cycle. The command is also run on damaged and very large input.
+Besides examples, all that `show` and `run` print is compared with a separate, plain behavior tree (src/model.tests), on random trees, conditions, arguments, layouts and timelines. One wrong name or argument is planted at random places in those files, and has to be reported there and nowhere else. An added `use` has to be refused just if it makes a cycle. The command is also run on damaged and very large input, in little memory, and with its output lost.
 
 That no block ends twice or without starting is checked at run time.
