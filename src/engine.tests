@@ -126,13 +126,12 @@ test "an interrupted branch starts from its top the next time" {
     == ["pick_up canceled, dive started", "dive failed, chase started"]
 }
 
-test "a branch that failed interrupts again if its condition still holds" {
+test "a branch that failed doesn't interrupt again while its condition still holds" {
   expect actions(catch_or_field, ["catch_on is true", "dive fails", ""])
-    == ["dive started", "dive failed, walk_in started", "walk_in canceled, dive started"]
+    == ["dive started", "dive failed, walk_in started", ""]
 }
 
-// NOTES.md asks whether this is wanted.
-test "a branch that fails at once restarts the one below it in every step" {
+test "a branch that fails at once cancels the one below it once, and then lets it finish" {
   trees = `
     tree t {
       interruptible choice {
@@ -141,12 +140,10 @@ test "a branch that fails at once restarts the one below it in every step" {
       }
     }
     `
-  expect actions(trees, ["ball_coming is true", "", "", "chase succeeds"]) == [
-    "chase started",
-    "chase canceled, chase started",
-    "chase canceled, chase started",
-    "chase succeeded, chase started",
-  ]
+  expect actions(trees, ["", "ball_coming is true", "", "chase succeeds"])
+    == ["chase started", "chase canceled, chase started", "", "chase succeeded, pick_up started"]
+  expect actions(trees, ["ball_coming is true", "", "", "chase succeeds"])
+    == ["chase started", "", "", "chase succeeded, pick_up started"]
 }
 
 test "when nested choices both want to switch, the outer one does, with one cancel" {
