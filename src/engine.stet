@@ -345,6 +345,9 @@ pub fn Fielder.take_step(edit self, tree: Tree, step: timeline.Step) -> List<Eve
   // It goes on from where the last step left it, so all that `advance` claims is true of the step.
   claim advance(tree, old @running, @world) == Turn { events: result, running: @running }
 
+  // A fielder is never trapped. Wherever a step leaves it, the same facts won't interrupt it.
+  claim if @running is some(leaf) { not is_outranked(tree, @world, leaf) }
+
   for fact, is_true in step.facts {
     if is_true { @world.true_facts.add(fact) } else { _ = @world.true_facts.swap_remove(fact) }
   }

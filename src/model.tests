@@ -12,6 +12,7 @@ type Part {
   children: List<Part> = [],
   current: Int = 0,
   is_active: Bool = false,
+  is_held_back: Bool = false,
   since: Int = 0,           // the step in which it last started
   notes: List<Text> = [],   // on this step
   visits: List<Text> = [],  // that have ended
@@ -48,8 +49,10 @@ fn Part.tick(edit self, edit scene: Scene) -> Status {
     :wait(test) => if scene.passes(test) { :succeeded } else { :running }
     :sequence | :otherwise | :use(_) | :when(_) => @tick_children(edit scene, :succeeded)
     :choice(is_interruptible) => {
-      higher =
-        @children[..@current].find_where(child => child.sort is :when(test) and scene.passes(test))
+      higher = @children[..@current].find_where(child => {
+        child.sort is :when(test) and scene.passes(test) and not child.is_held_back
+      })
+
       if is_interruptible and higher is some(branch) {
         @children[@current].halt(edit scene)
         @current = branch
@@ -59,6 +62,7 @@ fn Part.tick(edit self, edit scene: Scene) -> Status {
     }
   }
 
+  if status is :failed and @sort is :when(_) { @is_held_back = true }
   if status is not :running { @end(edit scene, status.name) }
   status
 }
@@ -105,6 +109,12 @@ fn Part.halt(edit self, edit scene: Scene) {
   }
 
   @end(edit scene, ending)
+}
+
+// Ends a step. A false condition releases its branch, whether or not its choice is running.
+fn Part.release(edit self, scene: Scene) {
+  if @sort is :when(test) and not scene.passes(test) { @is_held_back = false }
+  for edit child in @children { child.release(scene) }
 }
 
 fn Part.clear_notes(edit self) {
@@ -242,6 +252,7 @@ fn take_step(edit root: Part, edit scene: Scene, step: Step) -> Text {
   }
 
   _ = root.tick(edit scene)
+  root.release(scene)
   var text = "Step {scene.step}{step.title.map(title => ": {title}") else ""}\n"
   for (label, items) in [
     ("Given", given + accepted),
