@@ -1,13 +1,12 @@
 # Notes
 
 ## Open questions
-- **Should a branch that just failed interrupt again?** The spec says that an interruptible choice switches as soon as a higher branch's condition holds, so it does, even if that branch failed a step ago and its condition has stayed true. That can leave a fielder stuck. Take `when ball_coming { choice { when catch_on { do dive } } } otherwise { do chase  do pick_up }`. While the ball is coming and no catch is on, `chase` is canceled and started again in every step, and `pick_up` never runs, even when `chase` succeeds. Each run of `chase` is canceled once, but that may not be what "exactly once" means. One other reading is to wait until the condition has been false. Another is not to switch to a branch that would fail at once.
 - **Should there be a limit on an expanded tree's size?** The spec gives none, so the only limit is memory, at about 300 bytes a line. Trees that each use the next one twice double at each level, so 22 of them take 2 GB in `show` or `run`, and 30 would take 500 GB. `check` doesn't expand, and accepts them. With a limit, all three could refuse such files with a message.
 - **What if an action finishes in the step in which it's interrupted?** Here it finishes and isn't canceled, since the timeline says that it's already over. The choice still switches.
 - **What if a running branch's own condition stops holding?** Here it carries on. The spec only speaks of switching to a higher branch.
 
 ## Rules that always hold
-1. An interruptible choice switches to a higher branch in the first step in which that branch's condition holds, and nothing else interrupts a fielder.
+1. An interruptible choice switches to a higher branch in the first step in which that branch's condition holds, unless the branch has failed and its condition hasn't been false since. Then it never does. Nothing else interrupts a fielder.
 2. An action that's interrupted is canceled exactly once. No action ends twice, or is dropped without ending.
 3. A sequence resumes at its unfinished child. It never repeats or skips one.
 4. Each use of a shared tree has its own progress and its own arguments.

@@ -43,11 +43,35 @@ All the files on the command line share their names, in any order. Line breaks a
 | `use TREE` | Runs a shared tree. Each use has its own progress. |
 | `sequence { … }` | Runs its children in order, resuming at the unfinished one, and fails if one fails. The body of a tree, a `when` or an `otherwise` is a sequence too. |
 | `choice { … }` | Tries its children in order until one succeeds, and fails if none does. It stays with the child that's running. |
-| `interruptible choice { … }` | The same, but it switches as soon as a higher branch's condition holds, and cancels what was running. Its children are all `when` or `otherwise`. |
+| `interruptible choice { … }` | The same, but it switches as soon as a higher branch's condition holds, unless that branch is held back, and cancels what was running. Its children are all `when` or `otherwise`. |
 | `when CONDITION { … }` | A branch of a choice, which only starts if the condition holds. |
 | `otherwise { … }` | A choice's last branch, with no condition. |
 
 A condition joins facts with `not`, `and`, `or` and parentheses.
+
+### A branch that fails is held back
+
+When a branch of an interruptible choice starts and then fails, at once or later, it doesn't interrupt again until its condition has been false. False in the step of the failure counts.
+
+```
+interruptible choice {
+  when batter_short { do shy }
+  otherwise { do back_up  do reset }
+}
+```
+
+| Step | Given | Fielder |
+|-|-|-|
+| 1 | `batter_short is true` | `shy` starts. |
+| 2 | `shy fails` | `back_up` starts, and the first branch is held back. |
+| 3 | | `back_up` carries on, though `batter_short` is still true. |
+| 4 | `batter_short is false` | `back_up` carries on, and the first branch is released. |
+| 5 | `batter_short is true` | `back_up` is canceled, and `shy` starts. |
+
+- Only the value of the whole condition matters, so a change to some other fact doesn't release a branch.
+- The highest other branch that's ready still takes over, in that choice or in one nested inside it.
+- Only interrupting is held back. A choice that starts afresh, or moves on after a branch fails, tries its branches in order, held back or not.
+- Each use of a shared tree keeps track of this for itself.
 
 ## Timelines
 
@@ -98,7 +122,7 @@ The proofs begin with files that have been parsed, and end before anything is pr
 
 **Expanding** (src/expand.stet, src/tree.stet)
 
-- Each use of a shared tree gets its own copy of the whole body, in order, inside that use. The copy's actions and conditions have that use's arguments, by position, and no other's. All of a fielder's progress is the one line that it's on, so each use has its own.
+- Each use of a shared tree gets its own copy of the whole body, in order, inside that use. The copy's actions and conditions have that use's arguments, by position, and no other's. A fielder's progress is the one line that it's on and the lines that are held back, so each use has its own.
 - A timeline spells a fact or an action just as an expanded tree does (src/arguments.stet).
 
 **Taking a step,** for every expanded tree and all facts and outcomes (src/engine.stet)
@@ -108,8 +132,9 @@ The proofs begin with files that have been parsed, and end before anything is pr
 - An idle tree starts from its top, and a tree starts at no other time. A step only stops at an action, at a wait whose condition is false, or at the end of the tree, and it never loops forever.
 - A `when` starts only if its condition holds, and is passed over only if it doesn't. A wait succeeds as soon as its condition holds, and never fails.
 - A running action ends with the outcome that the timeline gives it, and no action succeeds or fails otherwise.
-- If a higher branch of an interruptible choice has a condition that holds, the highest such branch is the first thing to start in that step. Just the blocks between that choice and what was running are interrupted, once each. Nothing else cancels or interrupts anything.
+- If a higher branch of an interruptible choice has a condition that holds and isn't held back, the highest such branch is the first thing to start in that step. Just the blocks between that choice and what was running are interrupted, once each. Nothing else cancels or interrupts anything.
 - The action or wait that it takes over from is canceled exactly once, before anything starts, unless it finished in that step. None ends twice, or is dropped without ending.
+- A branch above the running one is held back just if it has failed and its condition hasn't been false since. Wherever a step leaves the fielder, the same facts won't interrupt it in the next.
 - Unless it's interrupted, the fielder stays on an unfinished action or wait, and never goes back to an earlier line until the tree has ended. A sequence's child starts only at the sequence's start or on the success of the child before it. A sequence succeeds only after its last child, and fails only when a child does.
 - Apart from such a switch, a choice tries a branch only at its own start or on the failure of the branch before it. It succeeds only when a branch does, and fails only after its last one.
 

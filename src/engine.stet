@@ -1,7 +1,8 @@
 // Decides what a fielder does in one step.
 //
-// A fielder does one thing at a time, so all of its progress is which action or wait is running.
-// The blocks around that node are the active path, and each of them is at the child on that path.
+// A fielder does one thing at a time, so its progress is which action or wait is running. The
+// blocks around that node are the active path, and each of them is at the child on that path. It
+// also remembers which branches above that path are held back, as they've failed.
 part rules
 
 import ./conditions { holds }
@@ -24,8 +25,8 @@ pub data Event { node: Int, change: Change }
 // What happened in a step, in order, and which action or wait is running after it.
 pub data Turn { events: List<Event>, running: Int? }
 
-// If nothing is running, the tree starts from its top.
-pub fn advance(tree: Tree, running: Int?, world: World) -> Turn {
+// If nothing is running, the tree starts from its top. A branch that's held back doesn't interrupt.
+pub fn advance(tree: Tree, running: Int?, held_back: Set<Int>, world: World) -> Turn {
   require if running is some(leaf) { 0 <= leaf < tree.nodes.size and tree.nodes[leaf].is_leaf() }
 
   // An idle tree starts from its top, and a step only stops to wait, or at the end of the tree.
@@ -63,7 +64,7 @@ pub fn advance(tree: Tree, running: Int?, world: World) -> Turn {
   // The highest branch that outranks the running one is the first thing to start in this step.
   claim if running is some(leaf) {
     every branch in 0..leaf {
-      if takes_over(tree, world, branch, leaf) {
+      if takes_over(tree, world, held_back, branch, leaf) {
         result.events.first_where(event => event.change is :started)
           == Event { node: branch, change: :started }
       }
@@ -73,13 +74,13 @@ pub fn advance(tree: Tree, running: Int?, world: World) -> Turn {
   // Nothing else cancels or interrupts anything.
   claim every event in result.events {
     if event.change is :canceled | :interrupted {
-      running is some(leaf) and is_outranked(tree, world, leaf)
+      running is some(leaf) and is_outranked(tree, world, held_back, leaf)
     }
   }
 
   // What was running is canceled if it's outranked and unfinished, once, before all else.
   claim if running is some(leaf)
-      and is_outranked(tree, world, leaf)
+      and is_outranked(tree, world, held_back, leaf)
       and not is_finished(tree, world, leaf) {
     result.events.first() == Event { node: leaf, change: :canceled }
   }
@@ -91,7 +92,7 @@ pub fn advance(tree: Tree, running: Int?, world: World) -> Turn {
   // The blocks that are interrupted are just those between the choice and what was running.
   claim if running is some(leaf) {
     every branch in 0..leaf {
-      if takes_over(tree, world, branch, leaf) {
+      if takes_over(tree, world, held_back, branch, leaf) {
         every block in 0..tree.nodes.size {
           result.events.has(Event { node: block, change: :interrupted })
             == (branch < block < leaf < tree.nodes[block].end)
@@ -113,7 +114,7 @@ pub fn advance(tree: Tree, running: Int?, world: World) -> Turn {
   claim is_paired(tree, running, result)
 
   // Unless it's outranked, a fielder carries on where it was, and never goes back.
-  claim if running is some(leaf) and not is_outranked(tree, world, leaf) {
+  claim if running is some(leaf) and not is_outranked(tree, world, held_back, leaf) {
     result.events.is_empty() == not is_finished(tree, world, leaf)
       and every event in result.events {
         if event.change is :started { event.node > leaf }
@@ -126,15 +127,22 @@ pub fn advance(tree: Tree, running: Int?, world: World) -> Turn {
   claim every at, event in result.events {
     keeps_priority(tree, result.events.get(at - 1), event)
       or (running is some(leaf)
-        and takes_over(tree, world, event.node, leaf)
+        and takes_over(tree, world, held_back, event.node, leaf)
         and result.events.find_where(one => one.change is :started) == at)
+  }
+
+  // A step only stops below a branch whose condition holds if that's held back, or has just failed.
+  claim if result.running is some(leaf) {
+    every branch in 0..leaf {
+      if outranks(tree, world, held_back, branch, leaf) { has_failed(result.events, branch) }
+    }
   }
 
   claim terminates
 
   leaf = running else return follow(tree, world, attempt(tree, world, 0))
   ending = natural_end(tree, world, leaf)
-  if interrupter(tree, world, leaf) is some(branch) {
+  if interrupter(tree, world, held_back, leaf) is some(branch) {
     // What has just ended by itself has nothing left to cancel.
     var events: List<Event> = [Event { node: leaf, change: ending else :canceled }]
     events += interrupted_blocks(tree, leaf, branch)
@@ -148,25 +156,27 @@ pub fn advance(tree: Tree, running: Int?, world: World) -> Turn {
 
 // Finds the branch that should take over from a running leaf. An outer choice overrules an inner
 // one.
-fn interrupter(tree: Tree, world: World, leaf: Int) -> Int? {
+fn interrupter(tree: Tree, world: World, held_back: Set<Int>, leaf: Int) -> Int? {
   require 0 <= leaf < tree.nodes.size
   claim if result is some(branch) {
-    takes_over(tree, world, branch, leaf)
+    takes_over(tree, world, held_back, branch, leaf)
   } else {
-    not is_outranked(tree, world, leaf)
+    not is_outranked(tree, world, held_back, leaf)
   }
 
   var found: Int? = none, child = leaf
   while tree.nodes[child].parent is some(block) {
     invariant 0 <= child <= leaf < tree.nodes[child].end
     invariant if found is some(branch) {
-      child < branch < leaf and outranks(tree, world, branch, leaf)
+      child < branch < leaf and outranks(tree, world, held_back, branch, leaf)
     }
 
-    invariant every branch in child..(found else leaf) { not outranks(tree, world, branch, leaf) }
+    invariant every branch in child..(found else leaf) {
+      not outranks(tree, world, held_back, branch, leaf)
+    }
 
     if tree.nodes[block].line.role is :interruptible_choice {
-      found = first_ready_branch(tree, world, block, child) else found
+      found = first_ready_branch(tree, world, held_back, block, child) else found
     }
 
     child = block
@@ -175,23 +185,38 @@ fn interrupter(tree: Tree, world: World, leaf: Int) -> Int? {
   found
 }
 
-// Finds the first branch of a choice whose condition holds, among those above the current one.
-fn first_ready_branch(tree: Tree, world: World, choice: Int, current: Int) -> Int? {
+// Finds the first branch of a choice whose condition holds and that isn't held back, among those
+// above the current one.
+fn first_ready_branch(
+  tree: Tree,
+  world: World,
+  held_back: Set<Int>,
+  choice: Int,
+  current: Int,
+) -> Int? {
   require 0 <= current < tree.nodes.size and tree.nodes[current].parent == choice
   claim if result is some(branch) {
     choice < branch < current
       and tree.nodes[branch].parent == choice
       and is_ready(tree, world, branch)
+      and not held_back.has(branch)
   }
 
   claim every branch in choice + 1..(result else current) {
-    not (tree.nodes[branch].parent == choice and is_ready(tree, world, branch))
+    if tree.nodes[branch].parent == choice and is_ready(tree, world, branch) {
+      held_back.has(branch)
+    }
   }
 
   var branch = choice + 1
   while branch < current {
     node = tree.nodes[branch]
-    if node.line.role is :when(condition) and holds(condition, world.true_facts) { return branch }
+    if node.line.role is :when(condition)
+        and holds(condition, world.true_facts)
+        and not held_back.has(branch) {
+      return branch
+    }
+
     branch = node.end
   }
 
@@ -250,6 +275,21 @@ spec fn leads_to(tree: Tree, world: World, event: Event, next: Event) -> Bool {
     and not (is_try(next) and is_root(tree, next.node))
 }
 
+// Each branch whose condition holds, and that the fielder has got below since `from`, has failed.
+spec fn passes_only_failures(
+  tree: Tree,
+  world: World,
+  events: [Event],
+  from: Int,
+  to: Int,
+) -> Bool {
+  every branch in 0..to {
+    if is_above(tree, branch, to) and is_ready(tree, world, branch) {
+      is_above(tree, branch, from) or has_failed(events, branch)
+    }
+  }
+}
+
 // How far down the tree the fielder has got after an event. Within `follow`, it never moves up.
 spec fn frontier(tree: Tree, event: Event) -> Int {
   if event.change is :started or not 0 <= event.node < tree.nodes.size {
@@ -263,6 +303,7 @@ spec fn frontier(tree: Tree, event: Event) -> Int {
 fn follow(tree: Tree, world: World, first: Event) -> Turn {
   require 0 <= first.node < tree.nodes.size
   proved require first.change is not :canceled | :interrupted
+  proved require if first.change is :passed_over { is_ruled_out(tree, world, first.node) }
   claim result.events.size > 0 and result.events[0] == first
   claim every at in 1..result.events.size {
     leads_to(tree, world, result.events[at - 1], result.events[at])
@@ -276,10 +317,17 @@ fn follow(tree: Tree, world: World, first: Event) -> Turn {
     ends_the_tree(tree, result.events[result.events.size - 1])
   }
 
+  claim if result.running is some(leaf) {
+    passes_only_failures(tree, world, result.events, first.node, leaf)
+  }
+
   var events: List<Event> = [first], last = first
   while consequence(tree, world, last) is some(next) {
     invariant events.size > 0 and events[0] == first and events.last() == last
     invariant 0 <= last.node < tree.nodes.size
+    invariant last.change is not :canceled | :interrupted
+    invariant if last.change is :passed_over { is_ruled_out(tree, world, last.node) }
+    invariant passes_only_failures(tree, world, events, first.node, last.node)
     decreases (
       tree.nodes.size - frontier(tree, last),
       if last.change is :started { 0 } else { last.node + 1 },
@@ -324,11 +372,47 @@ fn attempt(tree: Tree, world: World, at: Int) -> Event {
   Event { node: at, change: if is_barred { :passed_over } else { :started } }
 }
 
+// Only branches above the active path are remembered, since the fielder can't get below any other
+// without trying it again. So a step takes no time for choices that have ended.
+fn update_held_back(edit held_back: Set<Int>, tree: Tree, world: World, turn: Turn) {
+  claim every branch: Int {
+    held_back.has(branch) == is_held_back_after(tree, world, old held_back, turn, branch)
+  }
+
+  leaf = turn.running else return held_back.clear()
+  for at, event in turn.events {
+    invariant every branch: Int {
+      held_back.has(branch)
+        == ((old held_back).has(branch) or has_failed(turn.events[..at], branch))
+    }
+
+    if event.change is :failed { held_back.add(event.node) }
+  }
+
+  held_back.retain(branch => could_interrupt(tree, world, branch, leaf))
+}
+
+// Whether a branch would interrupt a running leaf if it weren't held back.
+fn could_interrupt(tree: Tree, world: World, branch: Int, leaf: Int) -> Bool {
+  node = tree.nodes[branch]
+  :when(condition) = node.line.role else return false
+  choice = tree.nodes[node.parent else return false]
+  choice.line.role is :interruptible_choice
+    and node.end <= leaf < choice.end
+    and holds(condition, world.true_facts)
+}
+
 // A fielder partway through a timeline.
-pub type Fielder { pub readonly world: World = World {}, pub readonly running: Int? = none }
+pub type Fielder {
+  pub readonly world: World = World {},
+  pub readonly running: Int? = none,
+  pub readonly held_back: Set<Int> = Set(),
+}
 
 pub fn Fielder.new() -> Fielder {
-  claim result.running is none and result.world.true_facts.is_empty()
+  claim result.running is none
+    and result.world.true_facts.is_empty()
+    and result.held_back.is_empty()
 
   Fielder {}
 }
@@ -343,17 +427,30 @@ pub fn Fielder.take_step(edit self, tree: Tree, step: timeline.Step) -> List<Eve
   claim @world.outcomes == step.outcomes
 
   // It goes on from where the last step left it, so all that `advance` claims is true of the step.
-  claim advance(tree, old @running, @world) == Turn { events: result, running: @running }
+  claim advance(tree, old @running, old @held_back, @world)
+    == Turn { events: result, running: @running }
+
+  // A branch above the active path is held back from when it fails until its condition is false.
+  claim every branch: Int {
+    @held_back.has(branch) == is_held_back_after(
+      tree,
+      @world,
+      old @held_back,
+      Turn { events: result, running: @running },
+      branch,
+    )
+  }
 
   // A fielder is never trapped. Wherever a step leaves it, the same facts won't interrupt it.
-  claim if @running is some(leaf) { not is_outranked(tree, @world, leaf) }
+  claim if @running is some(leaf) { not is_outranked(tree, @world, @held_back, leaf) }
 
   for fact, is_true in step.facts {
     if is_true { @world.true_facts.add(fact) } else { _ = @world.true_facts.swap_remove(fact) }
   }
 
   @world.outcomes = step.outcomes
-  turn = advance(tree, @running, @world)
+  turn = advance(tree, @running, @held_back, @world)
+  update_held_back(edit @held_back, tree, @world, turn)
   @running = turn.running
   turn.events
 }

@@ -146,6 +146,40 @@ test "a branch that fails at once cancels the one below it once, and then lets i
     == ["chase started", "", "", "chase succeeded, pick_up started"]
 }
 
+test "a false condition releases a branch, even in the step in which it fails" {
+  steps = ["catch_on is true", "dive fails", "catch_on is false", "catch_on is true"]
+  expect actions(catch_or_field, steps)[2..] == ["", "walk_in canceled, dive started"]
+  at_once = ["catch_on is true", "dive fails  catch_on is false", "catch_on is true"]
+  expect actions(catch_or_field, at_once)[2] == "walk_in canceled, dive started"
+}
+
+test "only the value of its whole condition releases a branch" {
+  trees = `
+    tree t {
+      interruptible choice { when catch_on or ball_coming { do dive } otherwise { do walk_in } }
+    }
+    `
+  expect actions(trees, [
+    "catch_on is true",
+    "dive fails",
+    "ready(keeper) is true",
+    "catch_on is false  ball_coming is true",
+    "catch_on is true",
+  ])[2..] == ["", "", ""]
+}
+
+test "another branch takes over while a higher one is held back" {
+  expect actions(catch_or_field, ["catch_on is true", "dive fails", "ball_coming is true"])[2]
+    == "walk_in canceled, chase started"
+}
+
+test "a choice that starts afresh, or moves on after a failure, tries a held-back branch" {
+  expect actions(catch_or_field, ["catch_on is true", "dive fails", "walk_in succeeds", ""])[3]
+    == "dive started"
+  steps = ["ball_coming is true", "chase fails", "catch_on is true", "dive fails"]
+  expect actions(catch_or_field, steps)[3] == "dive failed, chase started"
+}
+
 test "when nested choices both want to switch, the outer one does, with one cancel" {
   trees = `
     tree t { interruptible choice { when catch_on { do dive } otherwise { use field } } }

@@ -1,13 +1,34 @@
 // The terms in which `advance` states its claims. None of this is built into the program.
 part of engine
 
-// `branch` is above the one that `leaf` is in, in an interruptible choice, and its condition holds.
-spec fn outranks(tree: Tree, world: World, branch: Int, leaf: Int) -> Bool {
+// `branch` is above the one that `at` is in, in an interruptible choice.
+spec fn is_above(tree: Tree, branch: Int, at: Int) -> Bool {
   0 <= branch < tree.nodes.size
     and tree.nodes[branch].parent is some(choice)
     and tree.nodes[choice].line.role is :interruptible_choice
-    and tree.nodes[branch].end <= leaf < tree.nodes[choice].end
+    and tree.nodes[branch].end <= at < tree.nodes[choice].end
+}
+
+spec fn outranks(tree: Tree, world: World, held_back: Set<Int>, branch: Int, leaf: Int) -> Bool {
+  is_above(tree, branch, leaf) and is_ready(tree, world, branch) and not held_back.has(branch)
+}
+
+spec fn has_failed(events: [Event], node: Int) -> Bool {
+  events.has(Event { node, change: :failed })
+}
+
+// The branch is above the active path, it has failed, and its condition hasn't been false since.
+spec fn is_held_back_after(
+  tree: Tree,
+  world: World,
+  held_before: Set<Int>,
+  turn: Turn,
+  branch: Int,
+) -> Bool {
+  turn.running is some(leaf)
+    and is_above(tree, branch, leaf)
     and is_ready(tree, world, branch)
+    and (held_before.has(branch) or has_failed(turn.events, branch))
 }
 
 spec fn is_ready(tree: Tree, world: World, branch: Int) -> Bool {
@@ -33,14 +54,14 @@ spec fn obeys_condition(tree: Tree, world: World, event: Event) -> Bool {
   }
 }
 
-spec fn is_outranked(tree: Tree, world: World, leaf: Int) -> Bool {
-  any branch in 0..leaf { outranks(tree, world, branch, leaf) }
+spec fn is_outranked(tree: Tree, world: World, held_back: Set<Int>, leaf: Int) -> Bool {
+  any branch in 0..leaf { outranks(tree, world, held_back, branch, leaf) }
 }
 
 // Of all such branches, the one that's first in the tree has the highest priority.
-spec fn takes_over(tree: Tree, world: World, branch: Int, leaf: Int) -> Bool {
-  outranks(tree, world, branch, leaf)
-    and every higher in 0..branch { not outranks(tree, world, higher, leaf) }
+spec fn takes_over(tree: Tree, world: World, held_back: Set<Int>, branch: Int, leaf: Int) -> Bool {
+  outranks(tree, world, held_back, branch, leaf)
+    and every higher in 0..branch { not outranks(tree, world, held_back, higher, leaf) }
 }
 
 // The timeline gives an outcome for this action, or this wait's condition holds.
