@@ -102,6 +102,8 @@ Step 3: It's in the air
   examples/cover.bt:5          do chase                               canceled
 ```
 
+If a step ends with a choice still running a lower branch, a held-back `when` that has no other note gets `held back, as it already failed`. That isn't a visit, and adds nothing to the summary.
+
 The summary gives the steps in which each line ran, and how it ended. `!` marks a line that never started.
 
 ```

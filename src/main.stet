@@ -68,7 +68,7 @@ fn run(files: [cli.File], options: Run) {
       history.record(events)
       if options.summary { continue }
       print(report.step_heading(tree, at + 1, step, events))
-      listing.print_step(tree, events, fielder.running, print)
+      listing.print_step(tree, events, fielder, print)
       print("\n")
     }
 

@@ -117,6 +117,18 @@ fn Part.release(edit self, scene: Scene) {
   for edit child in @children { child.release(scene) }
 }
 
+fn Part.note_held_back(edit self) {
+  is_running_choice = @is_active and @sort is :choice(true)
+  current = @current
+  for at, edit child in @children {
+    if is_running_choice and at < current and child.is_held_back and child.notes.is_empty() {
+      child.notes.push("held back, as it already failed")
+    }
+
+    child.note_held_back()
+  }
+}
+
 fn Part.clear_notes(edit self) {
   @notes.clear()
   for edit child in @children { child.clear_notes() }
@@ -253,6 +265,7 @@ fn take_step(edit root: Part, edit scene: Scene, step: Step) -> Text {
 
   _ = root.tick(edit scene)
   root.release(scene)
+  root.note_held_back()
   var text = "Step {scene.step}{step.title.map(title => ": {title}") else ""}\n"
   for (label, items) in [
     ("Given", given + accepted),

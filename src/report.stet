@@ -1,6 +1,6 @@
 // Prints a tree as annotated source: a marker, a file and line, the statement and a note.
 import printf
-import ./engine { Change, Event }
+import ./engine { Change, Event, Fielder }
 import ./history { History, Visit }
 import ./timeline { Outcome, Step }
 import ./tree { Tree }
@@ -83,14 +83,18 @@ pub fn Listing.print_step<E>(
   self,
   tree: Tree,
   events: [Event],
-  running: Int?,
+  fielder: Fielder,
   print: fn([u8]) fails E,
 ) {
   var notes = List.filled(@rows.size, List<Str>()), markers = List.filled(@rows.size, ' ')
   for event in events { notes[event.node].push(describe_change(event.change)) }
-  if running is some(leaf) {
+  if fielder.running is some(leaf) {
     for at in tree.path_from(leaf) { markers[at] = '>' }
     if notes[leaf].is_empty() { notes[leaf].push("still running") }
+  }
+
+  for branch in fielder.held_back {
+    if notes[branch].is_empty() { notes[branch].push("held back, as it already failed") }
   }
 
   for at, note in notes { print(@annotated(at, markers[at], note.join(", "))) }

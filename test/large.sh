@@ -61,3 +61,11 @@ awk 'BEGIN {
 echo 'step  step on is true' > timeline
 "$PROGRAM" run condition.bt -t timeline --summary > out
 expect_last_line 'Unvisited: 0 of 3 lines'
+
+# 131,072 choices in a row, each with a branch that fails and whose condition is never false.
+sed 's/t17 { do go }/t17 { interruptible choice { when not on { do miss } otherwise { } } }/' \
+  doubling.bt > failing.bt
+echo 'fact on  action miss' >> failing.bt
+awk 'BEGIN { for (i = 0; i <= 131072; i++) print "step miss fails" }' > timeline
+"$PROGRAM" run failing.bt -t timeline --summary > out
+expect_last_line 'Unvisited: 0 of 786,431 lines'
