@@ -2,8 +2,6 @@
 
 ## Open questions
 - **Should there be a limit on an expanded tree's size?** The spec gives none, so the only limit is memory, at about 300 bytes a line. Trees that each use the next one twice double at each level, so 22 of them take 2 GB in `show` or `run`, and 30 would take 500 GB. `check` doesn't expand, and accepts them. With a limit, all three could refuse such files with a message.
-- **What if an action finishes in the step in which it's interrupted?** Here it finishes and isn't canceled, since the timeline says that it's already over. The choice still switches.
-- **What if a running branch's own condition stops holding?** Here it carries on. The spec only speaks of switching to a higher branch.
 
 ## Rules that always hold
 1. An interruptible choice switches to a higher branch in the first step in which that branch's condition holds, unless the branch has failed and its condition hasn't been false since. Then it never does. Nothing else interrupts a fielder.
@@ -15,6 +13,8 @@
 
 ## Other rules
 - When the whole tree ends, it starts again from its top in the next step.
+- An action that finishes in the step in which it's interrupted finishes, and isn't canceled. The choice still switches.
+- A running `when` carries on when its own condition stops holding.
 - An interrupted branch loses its progress, and starts from its top the next time.
 - If nested interruptible choices could both switch in one step, the outer one does.
 - An outcome for an action that wasn't already running is listed as ignored in its step, and isn't kept for later. It isn't a mistake, so one timeline can serve several trees.

@@ -115,6 +115,11 @@ test "an action that finishes as it's interrupted isn't canceled, and its sequen
     == ["chase started", "chase succeeded, dive started"]
 }
 
+test "a running branch carries on when its own condition stops holding" {
+  expect actions(catch_or_field, ["ball_coming is true", "ball_coming is false", "chase succeeds"])
+    == ["chase started", "", "chase succeeded, pick_up started"]
+}
+
 test "an interrupted branch starts from its top the next time" {
   steps = [
     "ball_coming is true",
