@@ -702,3 +702,21 @@ test "no listing takes memory for its indents or its padding" with scenarios {
     expect (result.exit_code, result.stderr, result.stdout.count("\n")) == (0, "", line_count)
   })
 }
+
+// Each tree uses the one before it twice. `t18` has 786,431 lines, and `t19` has 1,572,863.
+fn doubling_trees(count: Size) -> Text {
+  doubled = List.filled_by(count, at => "tree t{at + 1} \{ use t{at} use t{at} }\n")
+  "action go\ntree t0 \{ do go }\n{doubled.join("")}"
+}
+
+test "every command refuses a tree that's too large, without expanding it" with scenarios {
+  command = each("check", "show", "show --tree t0", "run -t t", "run -t t --tree t0")
+  scenarios.run(main_in_little_memory, autostart: false, () => {
+    write_file("f.bt", doubling_trees(each(30, 70)))
+    write_file("t", "step")
+    expect run_command("{command} f.bt") == CommandResult {
+      exit_code: 1,
+      stderr: "f.bt:21:6: `t19` expands to more than 1,000,000 lines\n",
+    }
+  })
+}
