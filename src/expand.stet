@@ -24,6 +24,9 @@ pub fn expand(library: Library, root: Call) -> Tree {
   claim result.nodes[0].line.role is :in_order and result.nodes[0].end == result.nodes.size
   claim tree.follows_depths(result.nodes)
 
+  // No tree of a library is too large to expand.
+  claim result.nodes.size <= 1_000_000
+
   place = library.declaration(root.name.text).name.place
   var lines: List<Line> = [
     Line { role: :in_order, label: "tree {root.spelled()}", place, depth: 0 },
