@@ -1,7 +1,7 @@
 # Notes
 
 ## Open questions
-- **Should there be a limit on an expanded tree's size?** The spec gives none, so the only limit is memory, at about 300 bytes a line. Trees that each use the next one twice double at each level, so 22 of them take 2 GB in `show` or `run`, and 30 would take 500 GB. `check` doesn't expand, and accepts them. With a limit, all three could refuse such files with a message.
+- **Should the length of the expanded lines be limited too?** The limit counts lines, and 1,000,000 short ones take 330 MB in `show`. But each use has its own copy of a condition, so long ones can still exhaust memory in a file that passes `check`. A `wait until` of 200 facts under 14 trees that each use the one before twice (1.6 KB) takes 365 MB. Each further tree doubles that, and the limit allows four more. The ticket gives no other limit, so there's none.
 
 ## Rules that always hold
 1. An interruptible choice switches to a higher branch in the first step in which that branch's condition holds, unless the branch has failed and its condition hasn't been false since. Then it never does. Nothing else interrupts a fielder.
@@ -10,6 +10,7 @@
 4. Each use of a shared tree has its own progress and its own arguments.
 5. Files with a wrong argument, an unknown name or a tree that uses itself are refused before anything runs.
 6. A line is marked unvisited only if it never ran, and every line that never ran is marked.
+7. No tree in files that pass `check` expands to more than 1,000,000 lines.
 
 ## Other rules
 - When the whole tree ends, it starts again from its top in the next step.

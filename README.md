@@ -49,6 +49,8 @@ All the files on the command line share their names, in any order. Line breaks a
 
 A condition joins facts with `not`, `and`, `or` and parentheses.
 
+A tree may expand to at most 1,000,000 lines, counted as `show` prints them. A larger one is a mistake for every command, whichever tree is to be followed. Each tree that's over the limit, and uses no tree that is, is reported at its name, in the order of the files and their lines. Sizes are only reported when the tree files have no other mistake.
+
 ### A branch that fails is held back
 
 When a branch of an interruptible choice starts and then fails, at once or later, it doesn't interrupt again until its condition has been false. False in the step of the failure counts.
@@ -125,6 +127,7 @@ The proofs begin with files that have been parsed, and end before anything is pr
 **Expanding** (src/expand.stet, src/tree.stet)
 
 - Each use of a shared tree gets its own copy of the whole body, in order, inside that use. The copy's actions and conditions have that use's arguments, by position, and no other's. A fielder's progress is the one line that it's on and the lines that are held back, so each use has its own.
+- In files that are accepted, no tree expands to more than 1,000,000 lines. Each has exactly as many as were counted when it was checked (src/sizes.stet).
 - A timeline spells a fact or an action just as an expanded tree does (src/arguments.stet).
 
 **Taking a step,** for every expanded tree and all facts and outcomes (src/engine.stet)
@@ -148,7 +151,7 @@ The proofs begin with files that have been parsed, and end before anything is pr
 
 - Parsing, including how a condition is grouped and where a statement may stand, and gathering the declarations of all the files.
 - That a tree that uses itself is refused. Expanding relies on that to come to an end.
-- That files with no mistake are accepted, the rules that a kind's values differ and that no parameter is named like one, and each message's words and place.
+- That files with no mistake are accepted, even with a tree of exactly 1,000,000 lines, which trees are reported as too large, the rules that a kind's values differ and that no parameter is named like one, and each message's words and place.
 - Which tree is followed without `--tree`, handing each step from the timeline to the fielder and the record, and all the printed text.
 
 Besides examples, all that `show` and `run` print is compared with a separate, plain behavior tree (src/model.tests), on random trees, conditions, arguments, layouts and timelines. One wrong name or argument is planted at random places in those files, and has to be reported there and nowhere else. An added `use` has to be refused just if it makes a cycle. The command is also run on damaged and very large input, in little memory, and with its output lost.

@@ -70,3 +70,37 @@ spec fn rest_of(library: Library, begun: Use) -> [Due] {
   if not 0 <= begun.copied <= body.size { return [] }
   all_due(body[begun.copied..], SpecMap.of(begun.bindings), begun.depth)
 }
+
+// How many lines the statements that are due will expand to.
+spec fn lines_in(due: [Due], counts: LineCounts) -> Int {
+  due.sum(one => sizes.lines_for(one.statement, counts))
+}
+
+spec fn are_counted(due: [Due], counts: LineCounts) -> Bool {
+  every one in due { sizes.is_counted(one.statement, counts) }
+}
+
+// The root's line, those that have been copied and those that are due add up to the root's count.
+proof fn lines_add_up(library: Library, root: Call, copied: Int) {
+  require library.line_counts.has(root.name.text) and copied >= 0
+  require copied == 0 or not due_after(library, root, copied - 1).is_empty()
+  claim are_counted(due_after(library, root, copied), library.line_counts)
+  claim 1 + copied + lines_in(due_after(library, root, copied), library.line_counts)
+    == library.line_counts[root.name.text]
+  decreases copied
+
+  if copied == 0 {
+    body_adds_up(library, root, Scope(), 0)
+  } else {
+    lines_add_up(library, root, copied - 1)
+    next = due_after(library, root, copied - 1)[0]
+    if next.statement.form is :use(call) { body_adds_up(library, call, next.scope, next.depth) }
+  }
+}
+
+proof fn body_adds_up(library: Library, call: Call, outer: Scope, depth: Int) {
+  require library.line_counts.has(call.name.text)
+  claim are_counted(brought_in(library, call, outer, depth), library.line_counts)
+  claim 1 + lines_in(brought_in(library, call, outer, depth), library.line_counts)
+    == library.line_counts[call.name.text]
+}

@@ -4,6 +4,7 @@ part copies
 import ./arguments { Bindings, Scope, argument_values, spell, spelling_in, values_in }
 import ./conditions
 import ./library { Library }
+import ./sizes { LineCounts }
 import ./syntax { Form, Parameter, Statement }
 import ./tokens { Call }
 import ./tree { Line, Role, Tree }
@@ -13,6 +14,8 @@ type Use { tree_name: Text, copied: Int = 0, bindings: Bindings, depth: Int }
 
 // `root` has to be a call of a tree that passes `Library.check_call`.
 pub fn expand(library: Library, root: Call) -> Tree {
+  require library.line_counts.has(root.name.text)
+
   // Below the root, each line is a copy of the statement that's due, and none is left over.
   claim every at in 1..result.nodes.size {
     due_after(library, root, at - 1).first() is some(due) and is_copy(result.nodes[at].line, due)
@@ -24,7 +27,8 @@ pub fn expand(library: Library, root: Call) -> Tree {
   claim result.nodes[0].line.role is :in_order and result.nodes[0].end == result.nodes.size
   claim tree.follows_depths(result.nodes)
 
-  // No tree of a library is too large to expand.
+  // No tree of a library is too large to expand, and each has just the lines that were counted.
+  claim result.nodes.size == library.line_counts[root.name.text]
   claim result.nodes.size <= 1_000_000
 
   place = library.declaration(root.name.text).name.place
@@ -57,6 +61,7 @@ pub fn expand(library: Library, root: Call) -> Tree {
     }
   }
 
+  proof lines_add_up(library, root, lines.size - 1)
   Tree.of(lines)
 }
 

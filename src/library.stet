@@ -3,6 +3,7 @@ part soundness
 
 import graph
 import ./conditions
+import ./sizes { LineCounts }
 import ./source { Problem, Refusal, Source }
 import ./syntax { Declaration, Meaning, Parameter, Statement }
 import ./tokens { Call, Name, Tokens }
@@ -11,8 +12,10 @@ import ./tokens { Call, Name, Tokens }
 pub type Library {
   pub readonly declarations: Map<Text, Declaration> = Map(),
   values: Set<Text> = Set(),  // of every kind
+  pub readonly line_counts: LineCounts = Map(),
 }
   claim every name, declaration in @declarations { declaration.name.text == name }
+  claim sizes.are_right(@line_counts, @declarations)
 
 pub table Category | with_article: Str {
   kind             | "a kind"
@@ -21,7 +24,8 @@ pub table Category | with_article: Str {
   tree             | "a tree"
 }
 
-// Fails with every mistake that it finds. Names are only checked once all the files parse.
+// Fails with every mistake that it finds. Names are only checked once all the files parse, and
+// sizes once there's no other mistake.
 pub fn load(sources: [Source]) -> Library {
   // Files with an unknown name or a wrong argument anywhere in them are refused.
   claim if succeeds {
@@ -33,6 +37,11 @@ pub fn load(sources: [Source]) -> Library {
   // Otherwise an argument could be checked as one parameter, and filled in as another.
   claim if succeeds {
     every _, declaration in result.declarations { has_distinct_parameters(declaration) }
+  }
+
+  // Only a tree that's within the limit has a count.
+  claim if succeeds {
+    sizes.has_every_tree(result.line_counts, result.declarations)
   }
 
   var declarations = List<Declaration>(), problems = List<Problem>()
@@ -58,6 +67,10 @@ fn checked(declarations: [Declaration]) -> Library {
       }
   }
 
+  claim if succeeds {
+    sizes.has_every_tree(result.line_counts, result.declarations)
+  }
+
   var library = Library {}
   for at, declaration in declarations {
     invariant if are_distinct(declarations.map(one => one.name)) {
@@ -69,9 +82,14 @@ fn checked(declarations: [Declaration]) -> Library {
 
   var problems = repeated(declarations.map(declaration => declaration.name))
   problems += declarations.flat_map(declaration => library.check_declaration(declaration))
-  problems += library.check_cycles()
+  order = match graph.dependency_order(library.declarations.keys(), library.tree_uses()) {
+    :sorted(names) => names
+    :cycle(names) => fail Refusal { problems: problems + [library.cycle_problem(names)] }
+  }
+
   if not problems.is_empty() { fail Refusal { problems } }
 
+  library.line_counts = sizes.count_lines(library.declarations, order)
   library
 }
 
@@ -194,9 +212,8 @@ fn Library.check_argument(self, argument: Name, kind: Str, in_scope: [Parameter]
   )
 }
 
-fn Library.check_cycles(self) -> List<Problem> {
-  :cycle(names) = graph.dependency_order(@declarations.keys(), @tree_uses()) else return []
-  [@declaration(names[0]).name.problem("uses itself: {names.join(" -> ")} -> {names[0]}")]
+fn Library.cycle_problem(self, names: [Text]) -> Problem {
+  @declaration(names[0]).name.problem("uses itself: {names.join(" -> ")} -> {names[0]}")
 }
 
 // Lists a pair of names for each `use` of a declared tree: the user, and the tree that's used.

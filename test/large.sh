@@ -69,3 +69,21 @@ echo 'fact on  action miss' >> failing.bt
 awk 'BEGIN { for (i = 0; i <= 131072; i++) print "step miss fails" }' > timeline
 "$PROGRAM" run failing.bt -t timeline --summary > out
 expect_last_line 'Unvisited: 0 of 786,431 lines'
+
+# The largest tree that's allowed. `d1` has 10 lines, and each of the others has ten times as many.
+awk 'BEGIN {
+  print "action go"
+  statement = "do go"
+  for (power = 1; power <= 6; power++) {
+    for (i = 0; i < 9; i++) body = statement " " body
+    printf "tree d%d { %s}\n", power, body
+    statement = "use d" power
+  }
+}' > largest.bt
+"$PROGRAM" check largest.bt > out
+expect_last_line 'No mistakes in 6 trees, 1 action and 0 facts.'
+"$PROGRAM" show largest.bt | awk 'END { print NR }' > out
+expect_last_line 1000000
+write_timeline 1
+"$PROGRAM" run largest.bt -t timeline --summary > out
+expect_last_line 'Unvisited: 999,993 of 1,000,000 lines'
