@@ -90,7 +90,7 @@ proof fn lines_add_up(library: Library, root: Call, copied: Int) {
   decreases copied
 
   if copied == 0 {
-    body_adds_up(library, root, Scope(), 0)
+    body_adds_up(library, root, Scope(), 0)  // At first, the root's whole body is due.
   } else {
     lines_add_up(library, root, copied - 1)
     next = due_after(library, root, copied - 1)[0]

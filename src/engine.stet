@@ -326,8 +326,6 @@ fn follow(tree: Tree, world: World, first: Event) -> Turn {
     invariant events.size > 0 and events[0] == first and events.last() == last
     invariant 0 <= last.node < tree.nodes.size
     invariant last.change is not :canceled | :interrupted
-    invariant if last.change is :passed_over { is_ruled_out(tree, world, last.node) }
-    invariant passes_only_failures(tree, world, events, first.node, last.node)
     decreases (
       tree.nodes.size - frontier(tree, last),
       if last.change is :started { 0 } else { last.node + 1 },

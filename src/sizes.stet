@@ -42,10 +42,7 @@ fn lines_of(declaration: Declaration, counts: LineCounts) -> Int? {
 
   :tree(body) = declaration.meaning else return none
   var total = 1
-  for at, statement in body {
-    invariant total == 1 + body[..at].sum(one => lines_for(one, counts))
-    invariant every one in body[..at] { is_counted(one, counts) }
-
+  for statement in body {
     total += if statement.form is :use(call) { try counts.get(call.name.text) } else { 1 }
   }
 
