@@ -1,16 +1,14 @@
 # Notes
 
-## Open questions
-- **Should the length of the expanded lines be limited too?** The limit counts lines, and 1,000,000 short ones take 330 MB in `show`. But each use has its own copy of a condition, so long ones can still exhaust memory in a file that passes `check`. A `wait until` of 200 facts under 14 trees that each use the one before twice (1.6 KB) takes 365 MB. Each further tree doubles that, and the limit allows four more. The ticket gives no other limit, so there's none.
-
 ## Rules that always hold
-1. An interruptible choice switches to a higher branch in the first step in which that branch's condition holds, unless the branch has failed and its condition hasn't been false since. Then it never does. Nothing else interrupts a fielder.
-2. An action that's interrupted is canceled exactly once. No action ends twice, or is dropped without ending.
-3. A sequence resumes at its unfinished child. It never repeats or skips one.
-4. Each use of a shared tree has its own progress and its own arguments.
+1. An interruptible choice switches to a higher branch in the first step in which that branch's condition holds, unless the branch has failed and its condition hasn't been false since. Then it never does. Nor does it switch inside an `only while` or a `within` that's due. Nothing interrupts a fielder but a switch, or a block that gives up.
+2. An action that's stopped, by a switch or by giving up or both at once, is canceled exactly once. No action ends twice, or is dropped without ending.
+3. A sequence resumes at its unfinished child, unless it's a block that's due or is inside one. Then it starts no other child. It never repeats or skips one.
+4. Each use of a shared tree has its own progress and its own arguments, and counts its own steps, from the latest start of its own `within`.
 5. Files with a wrong argument, an unknown name or a tree that uses itself are refused before anything runs.
 6. A line is marked unvisited only if it never ran, and every line that never ran is marked.
 7. No tree in files that pass `check` expands to more than 1,000,000 lines.
+8. No step ends inside an `only while` whose condition is false, or inside a `within` whose time is up. Neither gives up unless it's due.
 
 ## Other rules
 - When the whole tree ends, it starts again from its top in the next step.
@@ -23,9 +21,11 @@
 - A step can't give the same fact or action twice, and a timeline needs at least one step.
 - An action that's running when the timeline ends is shown as still running, and isn't canceled.
 - An empty block succeeds at once, but a choice needs at least one branch.
-- A `when` whose condition was only ever false counts as unvisited.
+- A `when` or an `only while` whose condition was only ever false counts as unvisited.
 - `not` binds tightest, then `and`, then `or`. A condition that's nested 1,000 deep or more is refused.
 - A line ends with LF, CR LF or CR. Unicode's line and paragraph separators are refused, even in a comment, unless they're in a step's title.
 - Names are ASCII letters, digits and `_`, and aren't keywords. Kinds, facts, actions and trees can't share a name, and a parameter can't be named like a value.
+- The number in a `within` may have leading zeros, which aren't printed. `1,000` and `1.5` are wrong numbers, reported where they begin. A missing `steps` is reported where it should be.
+- The length of an expanded line has no limit.
 - The printed tree has one row for each statement, with its arguments filled in, and no comments or braces.
 - If several sets of trees use themselves, only one of those cycles is reported at a time.
