@@ -49,7 +49,7 @@ All the files on the command line share their names, in any order. Line breaks a
 
 A condition joins facts with `not`, `and`, `or` and parentheses.
 
-A tree may expand to at most 1,000,000 lines, counted as `show` prints them. A larger one is a mistake for every command, whichever tree is to be followed. Each tree that's over the limit, and uses no tree that is, is reported at its name, in the order of the files and their lines. Sizes are only reported when the tree files have no other mistake.
+A tree may expand to at most 1,000,000 lines, counted as `show` prints them. A larger one is a mistake for every command, whichever tree is to be followed. Each tree that's over the limit, and uses no tree that is, is reported at its name, in the order of the files and their lines. Sizes are only reported when the tree files have no other mistake. The length of a line isn't limited, and memory also grows with each use's copy of a condition, so a long condition that's used very often can exhaust it in a tree that's within the limit.
 
 ### A branch that fails is held back
 
