@@ -55,6 +55,7 @@ spec fn plays(role: Role, form: Form, scope: Scope) -> Bool {
     (:action(action), :do(call)) => action.bytes == spelling_in(call, scope)
     (:when(filled), :when(written)) | (:wait(filled), :wait_until(written)) =>
       conditions.is_filled_in(filled, written, scope)
+    (:only_while(filled), :only_while(written)) => conditions.is_filled_in(filled, written, scope)
     else => false
   }
 }

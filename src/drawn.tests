@@ -44,6 +44,7 @@ pub type Sort =
   | use(Call)
   | wait(Test)
   | when(Test)
+  | only_while(Test)
   | sequence
   | otherwise
   | choice(is_interruptible: Bool)
@@ -86,7 +87,9 @@ pub fn scenario(seed: u64) -> Scenario {
   }
 
   top = author.heading("top", [0, 0, 1, 2][author.rng.below(4)])
-  trees.push(Definition { heading: top, body: [author.choice(2), author.statement(1)] })
+  var first = author.choice(2)
+  if author.rng.below(4) == 0 { first = author.limited([first]) }
+  trees.push(Definition { heading: top, body: [first, author.statement(1)] })
   author.in_scope.clear()
   root = author.call([top])
   Scenario { trees, root, steps: List.filled_by(1 + author.rng.below(40), _ => author.step()) }
@@ -129,13 +132,20 @@ fn Author.body(edit self, depth: Int) -> List<Statement> {
 }
 
 fn Author.statement(edit self, depth: Int) -> Statement {
-  match @rng.below(if depth > 0 { 10 } else { 5 }) {
+  match @rng.below(if depth > 0 { 13 } else { 5 }) {
     0 => Statement { sort: :wait(@test(3)) }
     1 | 2 if not @shared.is_empty() => Statement { sort: :use(@call(@shared)) }
     1..=4 => Statement { sort: :act(@call(actions)) }
     5 => Statement { sort: :sequence, children: @body(depth - 1) }
-    else => @choice(depth - 1)
+    6..=9 => @choice(depth - 1)
+    else => @limited(@body(depth - 1))
   }
+}
+
+// Puts statements in a block that can give up, and now and then puts that in another.
+fn Author.limited(edit self, take children: List<Statement>) -> Statement {
+  block = Statement { sort: :only_while(:negated(@test(1))), children }
+  if @rng.below(3) > 0 { block } else { @limited([block] + @body(0)) }
 }
 
 fn Author.choice(edit self, depth: Int) -> Statement {

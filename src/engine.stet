@@ -7,7 +7,7 @@ part rules
 
 import ./conditions { holds }
 import ./timeline { Outcome }
-import ./tree { Tree }
+import ./tree { Node, Tree }
 
 // The facts that are true in this step, and the actions that the timeline finishes in it.
 pub data World { true_facts: Set<Text> = Set(), outcomes: Map<Text, Outcome> = Map() }
@@ -16,9 +16,10 @@ pub type Change =
   | started
   | succeeded
   | failed
-  | passed_over  // A `when` was tried, and its condition didn't hold.
-  | canceled     // An action or a wait was stopped for a higher branch.
-  | interrupted  // A block was left for a higher branch.
+  | passed_over  // A `when` or an `only while` was tried, and its condition didn't hold.
+  | canceled     // An action or a wait was stopped, for a higher branch or as a block gave up.
+  | interrupted  // A block was left, for either of those reasons.
+  | gave_up      // An `only while` was unfinished when its condition stopped holding.
 
 pub data Event { node: Int, change: Change }
 
@@ -142,41 +143,53 @@ pub fn advance(tree: Tree, running: Int?, held_back: Set<Int>, world: World) -> 
 
   leaf = running else return follow(tree, world, attempt(tree, world, 0))
   ending = natural_end(tree, world, leaf)
-  if interrupter(tree, world, held_back, leaf) is some(branch) {
+  if interruption(tree, world, held_back, leaf) is some(cause) {
     // What has just ended by itself has nothing left to cancel.
-    var events: List<Event> = [Event { node: leaf, change: ending else :canceled }]
-    events += interrupted_blocks(tree, leaf, branch)
-    rest = follow(tree, world, Event { node: branch, change: :started })
-    return Turn { events: events + rest.events, running: rest.running }
+    first = Event { node: leaf, change: ending else :canceled }
+    return match cause {
+      :switch(branch) => switch_to(tree, world, branch, first)
+      :due(block) => leave(tree, world, block, first)
+    }
   }
 
   change = ending else return Turn { events: [], running }
   follow(tree, world, Event { node: leaf, change })
 }
 
-// Finds the branch that should take over from a running leaf. An outer choice overrules an inner
-// one.
-fn interrupter(tree: Tree, world: World, held_back: Set<Int>, leaf: Int) -> Int? {
+// Why a fielder can't just carry on.
+type Interruption = switch(branch: Int) | due(block: Int)
+
+// Of the choices that could switch and the blocks that are due, the outermost overrules the rest.
+fn interruption(tree: Tree, world: World, held_back: Set<Int>, leaf: Int) -> Interruption? {
   require 0 <= leaf < tree.nodes.size
-  claim if result is some(branch) {
+  claim if result is some(:switch(branch)) {
     takes_over(tree, world, held_back, branch, leaf)
   } else {
     not is_outranked(tree, world, held_back, leaf)
   }
 
-  var found: Int? = none, child = leaf
+  var found: Interruption? = none, child = leaf
   while tree.nodes[child].parent is some(block) {
     invariant 0 <= child <= leaf < tree.nodes[child].end
-    invariant if found is some(branch) {
+    invariant if found is some(:switch(branch)) {
       child < branch < leaf and outranks(tree, world, held_back, branch, leaf)
     }
 
-    invariant every branch in child..(found else leaf) {
+    invariant every branch in child..(if found is some(:switch(at) | :due(at)) {
+      at
+    } else {
+      leaf
+    }) {
       not outranks(tree, world, held_back, branch, leaf)
     }
 
-    if tree.nodes[block].line.role is :interruptible_choice {
-      found = first_ready_branch(tree, world, held_back, block, child) else found
+    match tree.nodes[block].line.role {
+      :interruptible_choice => {
+        ready = first_ready_branch(tree, world, held_back, block, child)
+        if ready is some(branch) { found = :switch(branch) }
+      }
+      :only_while(condition) => if not holds(condition, world.true_facts) { found = :due(block) }
+      else => {}
     }
 
     child = block
@@ -223,6 +236,14 @@ fn first_ready_branch(
   none
 }
 
+// Plays out a step in which `branch` takes over. `first` ends what was running.
+fn switch_to(tree: Tree, world: World, branch: Int, first: Event) -> Turn {
+  var events: List<Event> = [first]
+  events += interrupted_blocks(tree, first.node, branch)
+  rest = follow(tree, world, Event { node: branch, change: :started })
+  Turn { events: events + rest.events, running: rest.running }
+}
+
 // Lists the blocks around a leaf that are left when `branch` takes over, from the inside out.
 fn interrupted_blocks(tree: Tree, leaf: Int, branch: Int) -> List<Event> {
   require 0 <= leaf < tree.nodes.size
@@ -249,6 +270,31 @@ fn interrupted_blocks(tree: Tree, leaf: Int, branch: Int) -> List<Event> {
   }
 
   events
+}
+
+// Plays out a step in which the block `due` has to end. `first` ends what was running inside it.
+fn leave(tree: Tree, world: World, due: Int, first: Event) -> Turn {
+  var events = List<Event>(), last = first
+  while last.node != due {
+    events.push(last)
+    last = end_parent(tree, due, last)
+  }
+
+  rest = follow(tree, world, last)
+  Turn { events: events + rest.events, running: rest.running }
+}
+
+// Ends the block around `inner`, which is `due` or is inside it, and so can't try another child.
+fn end_parent(tree: Tree, due: Int, inner: Event) -> Event {
+  node = tree.nodes[inner.node]
+  parent = node.parent else panic("a block that's due is around what was running")
+  block = tree.nodes[parent]
+  if inner.change is :succeeded | :failed
+      and not moves_on(block, node, inner.change is :succeeded) {
+    return Event { node: parent, change: inner.change }
+  }
+
+  Event { node: parent, change: if parent == due { :gave_up } else { :interrupted } }
 }
 
 // Returns how an action or a wait that began in an earlier step ends in this one, if it does.
@@ -354,19 +400,22 @@ fn after_start(tree: Tree, world: World, at: Int) -> Event? {
 }
 
 // A choice moves on to its next child after a failure, and any other block after a success.
-// Otherwise, or if there's no next child, the block ends as its child did.
+fn moves_on(block: Node, child: Node, has_succeeded: Bool) -> Bool {
+  is_choice = block.line.role is :choice | :interruptible_choice
+  is_choice != has_succeeded and child.end < block.end
+}
+
+// A block that doesn't move on ends as its child did.
 fn after_end(tree: Tree, world: World, at: Int, has_succeeded: Bool) -> Event? {
   node = tree.nodes[at]
   parent = try node.parent
-  block = tree.nodes[parent]
-  is_choice = block.line.role is :choice | :interruptible_choice
-  if is_choice != has_succeeded and node.end < block.end { return attempt(tree, world, node.end) }
+  if moves_on(tree.nodes[parent], node, has_succeeded) { return attempt(tree, world, node.end) }
   Event { node: parent, change: if has_succeeded { :succeeded } else { :failed } }
 }
 
 fn attempt(tree: Tree, world: World, at: Int) -> Event {
-  is_barred =
-    tree.nodes[at].line.role is :when(condition) and not holds(condition, world.true_facts)
+  is_barred = tree.nodes[at].line.role is :when(condition) | :only_while(condition)
+    and not holds(condition, world.true_facts)
   Event { node: at, change: if is_barred { :passed_over } else { :started } }
 }
 

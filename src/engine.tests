@@ -199,3 +199,24 @@ test "a choice that has ended can't interrupt what comes after it" {
   trees = `tree t { interruptible choice { when catch_on { do dive } otherwise { } } do chase }`
   expect actions(trees, ["", "catch_on is true"]) == ["chase started", ""]
 }
+
+test "a choice in a block that's due doesn't try its next branch" {
+  trees =
+    `tree t { choice { only while not catch_on { choice { do chase  do dive } } do walk_in } }`
+  expect actions(trees, ["", "chase fails  catch_on is true"])[1] == "chase failed, walk_in started"
+}
+
+test "a wait that finishes as its block is due makes the block succeed" {
+  trees = `tree t { only while not catch_on { wait until catch_on } do dive }`
+  expect actions(trees, ["", "catch_on is true"]) == ["", "dive started"]
+}
+
+test "of nested blocks that are due together, the outer one gives up, with one cancel" {
+  trees = `
+    tree t { choice { only while not catch_on { use field } do dive } }
+    tree field { choice { only while not ball_coming { do walk_in } do chase } }
+    `
+  expect actions(trees, ["", "ball_coming is true  catch_on is true"])[1]
+    == "walk_in canceled, dive started"
+  expect actions(trees, ["", "ball_coming is true"])[1] == "walk_in canceled, chase started"
+}

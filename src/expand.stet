@@ -101,6 +101,10 @@ fn fill_in(form: Form, bindings: Bindings) -> (Role, Text) {
       condition = conditions.fill_in(written, bindings)
       (:when(condition), "when {conditions.describe(condition)}")
     }
+    :only_while(written) => {
+      condition = conditions.fill_in(written, bindings)
+      (:only_while(condition), "only while {conditions.describe(condition)}")
+    }
     :wait_until(written) => {
       condition = conditions.fill_in(written, bindings)
       (:wait(condition), "wait until {conditions.describe(condition)}")

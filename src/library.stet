@@ -147,7 +147,7 @@ fn Library.check_statement(self, statement: Statement, in_scope: [Parameter]) ->
   match statement.form {
     :do(call) => @check_call(call, :action, in_scope)
     :use(call) => @check_call(call, :tree, in_scope)
-    :when(condition) | :wait_until(condition) =>
+    :when(condition) | :only_while(condition) | :wait_until(condition) =>
       conditions.facts_in(condition).flat_map(call => @check_call(call, :fact, in_scope))
     :sequence | :choice | :interruptible_choice | :otherwise => []
   }

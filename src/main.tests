@@ -570,6 +570,122 @@ test "a branch that's held back in one use of a tree isn't in another" with scen
   )
 }
 
+test "an `only while` gives up when its condition is false, and then doesn't start" with scenarios {
+  trees = `
+    fact called_off
+    action chase  action pick_up  action back_up
+    tree cover {
+      choice {
+        only while not called_off { do chase  do pick_up }
+        do back_up
+      }
+    }
+    `
+  steps = `
+    step
+    step called_off is true
+    step back_up succeeds
+    step
+    `
+  expect_run(
+    trees,
+    steps,
+    "",
+    """
+      Step 1
+        Fielder: chase started
+      > f.bt:3  tree cover                     started
+      > f.bt:4    choice                       started
+      > f.bt:5      only while not called_off  started
+      > f.bt:5        do chase                 started
+        f.bt:5        do pick_up
+        f.bt:6      do back_up
+
+      Step 2
+        Given: called_off is true
+        Fielder: chase canceled, back_up started
+      > f.bt:3  tree cover
+      > f.bt:4    choice
+        f.bt:5      only while not called_off  gave up
+        f.bt:5        do chase                 canceled
+        f.bt:5        do pick_up
+      > f.bt:6      do back_up                 started
+
+      Step 3
+        Given: back_up succeeds
+        Fielder: back_up succeeded
+        f.bt:3  tree cover                     succeeded
+        f.bt:4    choice                       succeeded
+        f.bt:5      only while not called_off
+        f.bt:5        do chase
+        f.bt:5        do pick_up
+        f.bt:6      do back_up                 succeeded
+
+      Step 4
+        Fielder: back_up started
+      > f.bt:3  tree cover                     started
+      > f.bt:4    choice                       started
+        f.bt:5      only while not called_off  condition is false
+        f.bt:5        do chase
+        f.bt:5        do pick_up
+      > f.bt:6      do back_up                 started
+
+      Summary of 4 steps
+        f.bt:3  tree cover                     1-3 succeeded, 4 still running
+        f.bt:4    choice                       1-3 succeeded, 4 still running
+        f.bt:5      only while not called_off  1-2 gave up
+        f.bt:5        do chase                 1-2 canceled
+      ! f.bt:5        do pick_up               unvisited
+        f.bt:6      do back_up                 2-3 succeeded, 4 still running
+      Unvisited: 1 of 6 lines
+
+      """,
+  )
+}
+
+test "an ending passes outward in a block that's due, but starts nothing in it" with scenarios {
+  trees = `
+    fact ball_loose
+    action chase  action pick_up  action throw
+    tree cover {
+      only while ball_loose {
+        sequence {
+          sequence { do chase }
+          do pick_up
+        }
+      }
+      do throw
+    }
+    `
+  steps = `
+    step
+    step ball_loose is true
+    step chase succeeds  ball_loose is false
+    step ball_loose is true
+    step chase fails  ball_loose is false
+    step ball_loose is true
+    step chase succeeds
+    step pick_up succeeds  ball_loose is false
+    `
+  expect_run(
+    trees,
+    steps,
+    "--summary",
+    """
+      Summary of 8 steps
+        f.bt:3   tree cover               1 failed, 2-3 failed, 4-5 failed, 6-8 still running
+        f.bt:4     only while ball_loose  2-3 gave up, 4-5 failed, 6-8 succeeded
+        f.bt:5       sequence             2-3 interrupted, 4-5 failed, 6-8 succeeded
+        f.bt:6         sequence           2-3 succeeded, 4-5 failed, 6-7 succeeded
+        f.bt:6           do chase         2-3 succeeded, 4-5 failed, 6-7 succeeded
+        f.bt:7         do pick_up         7-8 succeeded
+        f.bt:10    do throw               8 still running
+      Unvisited: 0 of 7 lines
+
+      """,
+  )
+}
+
 fn with_project(project: Project, scene: fn()) {
   scenarios.run(main, autostart: false, () => {
     for page in project.pages { write_file(page.name, page.text) }

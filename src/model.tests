@@ -23,6 +23,7 @@ type Scene {
   step: Int = 0,
   true_facts: Set<Text> = Set(),
   finished: Status? = none,
+  is_in_due_block: Bool = false,
   log: List<Text> = [],
 }
 
@@ -37,23 +38,26 @@ fn Scene.passes(self, test: Test) -> Bool {
 
 fn Part.tick(edit self, edit scene: Scene) -> Status {
   is_new = not @is_active
-  if is_new and @sort is :when(test) and not scene.passes(test) {
+  if is_new and @sort is :when(test) | :only_while(test) and not scene.passes(test) {
     @notes.push("condition is false")
     return :failed
   }
 
   if is_new { @start(edit scene) }
+  may_give_up = @is_due(scene) and not scene.is_in_due_block
+  if may_give_up { scene.is_in_due_block = true }
   status: Status = match copy @sort {
     :act(_) if is_new => :running
     :act(_) => scene.finished.take() else :running
     :wait(test) => if scene.passes(test) { :succeeded } else { :running }
-    :sequence | :otherwise | :use(_) | :when(_) => @tick_children(edit scene, :succeeded)
+    :sequence | :otherwise | :use(_) | :when(_) | :only_while(_) =>
+      @tick_children(edit scene, :succeeded)
     :choice(is_interruptible) => {
       higher = @children[..@current].find_where(child => {
         child.sort is :when(test) and scene.passes(test) and not child.is_held_back
       })
 
-      if is_interruptible and higher is some(branch) {
+      if is_interruptible and not scene.is_in_due_block and higher is some(branch) {
         @children[@current].halt(edit scene)
         @current = branch
       }
@@ -62,10 +66,21 @@ fn Part.tick(edit self, edit scene: Scene) -> Status {
     }
   }
 
+  if may_give_up {
+    scene.is_in_due_block = false
+    if status is :running {
+      for edit child in @children { child.halt(edit scene) }
+      @end(edit scene, "gave up")
+      return :failed
+    }
+  }
+
   if status is :failed and @sort is :when(_) { @is_held_back = true }
   if status is not :running { @end(edit scene, status.name) }
   status
 }
+
+fn Part.is_due(self, scene: Scene) -> Bool { @sort is :only_while(test) and not scene.passes(test) }
 
 fn Part.start(edit self, edit scene: Scene) {
   @is_active = true
@@ -91,6 +106,7 @@ fn Part.steps_until(self, step: Int) -> Text {
 
 fn Part.tick_children(edit self, edit scene: Scene, moves_on: Status) -> Status {
   while @current < @children.size {
+    if scene.is_in_due_block and not @children[@current].is_active { return :running }
     status = @children[@current].tick(edit scene)
     if status != moves_on { return status }
     @current += 1
@@ -156,6 +172,7 @@ fn part_for(scenario: Scenario, statement: Statement, values: Values) -> Part {
     :act(call) => :act(filled_call(call, values))
     :wait(test) => :wait(filled_test(test, values))
     :when(test) => :when(filled_test(test, values))
+    :only_while(test) => :only_while(filled_test(test, values))
     :sequence | :otherwise | :choice(_) => statement.sort
   }
 
@@ -197,6 +214,7 @@ fn Part.rows(self, indent: Str = "") -> List<Row> {
     :act(call) => "do {call.spelled()}"
     :wait(test) => "wait until {worded(test)}"
     :when(test) => "when {worded(test)}"
+    :only_while(test) => "only while {worded(test)}"
     :sequence => "sequence"
     :otherwise => "otherwise"
     :choice(is_interruptible) => if is_interruptible { "interruptible choice" } else { "choice" }

@@ -45,6 +45,7 @@ table describe_change(change: Change) -> Str {
   :passed_over => "condition is false"
   :canceled    => "canceled"
   :interrupted => "interrupted"
+  :gave_up     => "gave up"
 }
 
 fn describe_outcome(action: Str, outcome: Outcome) -> Text {

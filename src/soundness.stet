@@ -67,9 +67,11 @@ spec fn is_right_statement(all: Declarations, statement: Statement, in_scope: [P
   match statement.form {
     :do(call) => is_right_call(all, call, :action, in_scope)
     :use(call) => is_right_call(all, call, :tree, in_scope)
-    :when(condition) | :wait_until(condition) => every call in conditions.mentioned(condition) {
-      is_right_call(all, call, :fact, in_scope)
-    }
+    :when(condition)
+      | :only_while(condition)
+      | :wait_until(condition) => every call in conditions.mentioned(condition) {
+        is_right_call(all, call, :fact, in_scope)
+      }
     :sequence | :choice | :interruptible_choice | :otherwise => true
   }
 }

@@ -19,6 +19,7 @@ pub type Form =
   | interruptible_choice
   | when(Condition<Call>)
   | otherwise
+  | only_while(Condition<Call>)
   | do(Call)
   | use(Call)
   | wait_until(Condition<Call>)
@@ -100,6 +101,11 @@ fn parse_form(edit tokens: Tokens) -> Form {
     return :interruptible_choice
   }
 
+  if tokens.eat_word("only") {
+    tokens.expect_word("while")
+    return :only_while(conditions.parse(edit tokens))
+  }
+
   if not tokens.eat_word("wait") { fail tokens.expected("a statement, such as `do`, or `}`") }
   tokens.expect_word("until")
   :wait_until(conditions.parse(edit tokens))
@@ -107,7 +113,7 @@ fn parse_form(edit tokens: Tokens) -> Form {
 
 fn block_opened_by(form: Form) -> OpenBlock? {
   match form {
-    :sequence | :when(_) | :otherwise => :in_order
+    :sequence | :when(_) | :otherwise | :only_while(_) => :in_order
     :choice => :choice
     :interruptible_choice => :interruptible_choice
     :do(_) | :use(_) | :wait_until(_) => none

@@ -47,6 +47,7 @@ const plain_statements: List<Text> = [
   "use a",
   "wait until a",
   `sequence { }`,
+  `only while a { }`,
   `choice { do a }`,
   `interruptible choice { otherwise { } }`,
 ]
@@ -60,7 +61,14 @@ fn mistake_after(before: Str, statement: Str) -> Text {
 test "each statement is accepted in just the blocks where it belongs" {
   for statement in branches + plain_statements {
     is_branch = branches.has(statement)
-    for before in ["", "do a", `sequence {`, `choice { when a {`, `choice { otherwise {`] {
+    for before in [
+      "",
+      "do a",
+      `sequence {`,
+      `only while a {`,
+      `choice { when a {`,
+      `choice { otherwise {`,
+    ] {
       expect mistake_after(before, statement)
         == if is_branch {
           "a.bt:2:1: `when` and `otherwise` belong directly inside a choice"
@@ -100,5 +108,6 @@ test "unfinished input is refused" {
   expect mistake_in(`tree t { } }`)
     == "a.bt:1:12: expected `kind`, `fact`, `action` or `tree`, but found `}`"
   expect mistake_in(`tree t { wait ready }`) == "a.bt:1:15: expected `until`, but found `ready`"
+  expect mistake_in(`tree t { only ready }`) == "a.bt:1:15: expected `while`, but found `ready`"
   expect mistake_in("action throw(end)") == "a.bt:1:17: expected `:`, but found `)`"
 }

@@ -4,10 +4,11 @@ import ./conditions { Condition }
 import ./source { Place }
 
 // A tree, a `use`, a `sequence` and an `otherwise` all run their children `in_order`. So does a
-// `when`, once its condition lets it start.
+// `when` or an `only while`, once its condition lets it start.
 pub type Role =
   | in_order
   | when(Condition<Text>)
+  | only_while(Condition<Text>)
   | choice
   | interruptible_choice
   | action(Text)

@@ -131,6 +131,7 @@ fn Page.statement(edit self, edit statement: Statement) {
     :use(_) => "use"
     :wait(_) => "wait"
     :when(_) => "when"
+    :only_while(_) => "only"
     :sequence => "sequence"
     :otherwise => "otherwise"
     :choice(is_interruptible) => if is_interruptible { "interruptible" } else { "choice" }
@@ -144,6 +145,10 @@ fn Page.statement(edit self, edit statement: Statement) {
       return @test(test)
     }
     :when(test) => @test(test)
+    :only_while(test) => {
+      @words("while")
+      @test(test)
+    }
     :choice(is_interruptible) => if is_interruptible { @words("choice") }
     :sequence | :otherwise => {}
   }
