@@ -56,6 +56,7 @@ spec fn plays(role: Role, form: Form, scope: Scope) -> Bool {
     (:when(filled), :when(written)) | (:wait(filled), :wait_until(written)) =>
       conditions.is_filled_in(filled, written, scope)
     (:only_while(filled), :only_while(written)) => conditions.is_filled_in(filled, written, scope)
+    (:within(copied), :within(steps)) => copied == steps
     else => false
   }
 }

@@ -45,6 +45,7 @@ pub type Sort =
   | wait(Test)
   | when(Test)
   | only_while(Test)
+  | within(steps: Int)
   | sequence
   | otherwise
   | choice(is_interruptible: Bool)
@@ -144,7 +145,13 @@ fn Author.statement(edit self, depth: Int) -> Statement {
 
 // Puts statements in a block that can give up, and now and then puts that in another.
 fn Author.limited(edit self, take children: List<Statement>) -> Statement {
-  block = Statement { sort: :only_while(:negated(@test(1))), children }
+  sort: Sort = if @rng.below(2) == 0 {
+    :only_while(:negated(@test(1)))
+  } else {
+    :within(1 + @rng.below(4))
+  }
+
+  block = Statement { sort, children }
   if @rng.below(3) > 0 { block } else { @limited([block] + @body(0)) }
 }
 

@@ -2,15 +2,23 @@
 //
 // A fielder does one thing at a time, so its progress is which action or wait is running. The
 // blocks around that node are the active path, and each of them is at the child on that path. It
-// also remembers which branches above that path are held back, as they've failed.
+// also remembers which branches above that path are held back, as they've failed, and when each
+// `within` last started.
 part rules
 
 import ./conditions { holds }
 import ./timeline { Outcome }
 import ./tree { Node, Tree }
 
-// The facts that are true in this step, and the actions that the timeline finishes in it.
-pub data World { true_facts: Set<Text> = Set(), outcomes: Map<Text, Outcome> = Map() }
+// A step's number, the facts that are true in it, and the actions that the timeline finishes in it.
+pub data World {
+  step: Int = 0,
+  true_facts: Set<Text> = Set(),
+  outcomes: Map<Text, Outcome> = Map(),
+}
+
+// Maps the node of each `within` that has started to the step in which it last did.
+pub type Starts = Map<Int, Int>
 
 pub type Change =
   | started
@@ -20,6 +28,7 @@ pub type Change =
   | canceled     // An action or a wait was stopped, for a higher branch or as a block gave up.
   | interrupted  // A block was left, for either of those reasons.
   | gave_up      // An `only while` was unfinished when its condition stopped holding.
+  | timed_out    // A `within` was unfinished when its time was up.
 
 pub data Event { node: Int, change: Change }
 
@@ -27,7 +36,13 @@ pub data Event { node: Int, change: Change }
 pub data Turn { events: List<Event>, running: Int? }
 
 // If nothing is running, the tree starts from its top. A branch that's held back doesn't interrupt.
-pub fn advance(tree: Tree, running: Int?, held_back: Set<Int>, world: World) -> Turn {
+pub fn advance(
+  tree: Tree,
+  running: Int?,
+  held_back: Set<Int>,
+  starts: Starts,
+  world: World,
+) -> Turn {
   require if running is some(leaf) { 0 <= leaf < tree.nodes.size and tree.nodes[leaf].is_leaf() }
 
   // An idle tree starts from its top, and a step only stops to wait, or at the end of the tree.
@@ -143,7 +158,7 @@ pub fn advance(tree: Tree, running: Int?, held_back: Set<Int>, world: World) -> 
 
   leaf = running else return follow(tree, world, attempt(tree, world, 0))
   ending = natural_end(tree, world, leaf)
-  if interruption(tree, world, held_back, leaf) is some(cause) {
+  if interruption(tree, world, held_back, starts, leaf) is some(cause) {
     // What has just ended by itself has nothing left to cancel.
     first = Event { node: leaf, change: ending else :canceled }
     return match cause {
@@ -160,7 +175,13 @@ pub fn advance(tree: Tree, running: Int?, held_back: Set<Int>, world: World) -> 
 type Interruption = switch(branch: Int) | due(block: Int)
 
 // Of the choices that could switch and the blocks that are due, the outermost overrules the rest.
-fn interruption(tree: Tree, world: World, held_back: Set<Int>, leaf: Int) -> Interruption? {
+fn interruption(
+  tree: Tree,
+  world: World,
+  held_back: Set<Int>,
+  starts: Starts,
+  leaf: Int,
+) -> Interruption? {
   require 0 <= leaf < tree.nodes.size
   claim if result is some(:switch(branch)) {
     takes_over(tree, world, held_back, branch, leaf)
@@ -189,6 +210,7 @@ fn interruption(tree: Tree, world: World, held_back: Set<Int>, leaf: Int) -> Int
         if ready is some(branch) { found = :switch(branch) }
       }
       :only_while(condition) => if not holds(condition, world.true_facts) { found = :due(block) }
+      :within(steps) => if world.step - starts[block] >= steps { found = :due(block) }
       else => {}
     }
 
@@ -294,7 +316,8 @@ fn end_parent(tree: Tree, due: Int, inner: Event) -> Event {
     return Event { node: parent, change: inner.change }
   }
 
-  Event { node: parent, change: if parent == due { :gave_up } else { :interrupted } }
+  if parent != due { return Event { node: parent, change: :interrupted } }
+  Event { node: due, change: if block.line.role is :within(_) { :timed_out } else { :gave_up } }
 }
 
 // Returns how an action or a wait that began in an earlier step ends in this one, if it does.
@@ -449,11 +472,20 @@ fn could_interrupt(tree: Tree, world: World, branch: Int, leaf: Int) -> Bool {
     and holds(condition, world.true_facts)
 }
 
+fn note_starts(edit starts: Starts, tree: Tree, step: Int, events: [Event]) {
+  for event in events {
+    if event.change is :started and tree.nodes[event.node].line.role is :within(_) {
+      starts[event.node] = step
+    }
+  }
+}
+
 // A fielder partway through a timeline.
 pub type Fielder {
   pub readonly world: World = World {},
   pub readonly running: Int? = none,
   pub readonly held_back: Set<Int> = Set(),
+  pub readonly starts: Starts = Map(),
 }
 
 pub fn Fielder.new() -> Fielder {
@@ -474,7 +506,7 @@ pub fn Fielder.take_step(edit self, tree: Tree, step: timeline.Step) -> List<Eve
   claim @world.outcomes == step.outcomes
 
   // It goes on from where the last step left it, so all that `advance` claims is true of the step.
-  claim advance(tree, old @running, old @held_back, @world)
+  claim advance(tree, old @running, old @held_back, old @starts, @world)
     == Turn { events: result, running: @running }
 
   // A branch above the active path is held back from when it fails until its condition is false.
@@ -496,8 +528,10 @@ pub fn Fielder.take_step(edit self, tree: Tree, step: timeline.Step) -> List<Eve
   }
 
   @world.outcomes = step.outcomes
-  turn = advance(tree, @running, @held_back, @world)
+  @world.step += 1
+  turn = advance(tree, @running, @held_back, @starts, @world)
   update_held_back(edit @held_back, tree, @world, turn)
+  note_starts(edit @starts, tree, @world.step, turn.events)
   @running = turn.running
   turn.events
 }

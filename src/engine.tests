@@ -220,3 +220,11 @@ test "of nested blocks that are due together, the outer one gives up, with one c
     == "walk_in canceled, dive started"
   expect actions(trees, ["", "ball_coming is true"])[1] == "walk_in canceled, chase started"
 }
+
+test "an action that finishes just in time isn't canceled, but nothing after it in the block starts" {
+  steps = ["", "", "chase succeeds"]
+  expect actions(`tree t { within 2 steps { do chase } do pick_up }`, steps)
+    == ["chase started", "", "chase succeeded, pick_up started"]
+  expect actions(`tree t { choice { within 2 steps { do chase  do pick_up } do walk_in } }`, steps)
+    == ["chase started", "", "chase succeeded, walk_in started"]
+}

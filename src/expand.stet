@@ -95,6 +95,7 @@ fn fill_in(form: Form, bindings: Bindings) -> (Role, Text) {
     :otherwise => (:in_order, "otherwise")
     :choice => (:choice, "choice")
     :interruptible_choice => (:interruptible_choice, "interruptible choice")
+    :within(steps) => (:within(steps), "within {steps} {if steps == 1 { "step" } else { "steps" }}")
     :use(call) => (:in_order, "use {spell(call, bindings)}")
     :do(call) => (:action(spell(call, bindings)), "do {spell(call, bindings)}")
     :when(written) => {

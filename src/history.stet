@@ -41,7 +41,7 @@ pub fn History.record(edit self, events: [Event]) {
     match event.change {
       :started => @visits[event.node].push(Visit { first_step: @step_count })
       :passed_over => {}
-      :succeeded | :failed | :canceled | :interrupted | :gave_up => {
+      :succeeded | :failed | :canceled | :interrupted | :gave_up | :timed_out => {
         spec before = @visits
         edit visit = @visits[event.node].last() else panic("a node ended without starting")
         if visit.ending is not none { panic("a node ended twice") }

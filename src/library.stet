@@ -149,7 +149,7 @@ fn Library.check_statement(self, statement: Statement, in_scope: [Parameter]) ->
     :use(call) => @check_call(call, :tree, in_scope)
     :when(condition) | :only_while(condition) | :wait_until(condition) =>
       conditions.facts_in(condition).flat_map(call => @check_call(call, :fact, in_scope))
-    :sequence | :choice | :interruptible_choice | :otherwise => []
+    :sequence | :choice | :interruptible_choice | :otherwise | :within(_) => []
   }
 }
 

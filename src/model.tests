@@ -50,7 +50,7 @@ fn Part.tick(edit self, edit scene: Scene) -> Status {
     :act(_) if is_new => :running
     :act(_) => scene.finished.take() else :running
     :wait(test) => if scene.passes(test) { :succeeded } else { :running }
-    :sequence | :otherwise | :use(_) | :when(_) | :only_while(_) =>
+    :sequence | :otherwise | :use(_) | :when(_) | :only_while(_) | :within(_) =>
       @tick_children(edit scene, :succeeded)
     :choice(is_interruptible) => {
       higher = @children[..@current].find_where(child => {
@@ -70,7 +70,7 @@ fn Part.tick(edit self, edit scene: Scene) -> Status {
     scene.is_in_due_block = false
     if status is :running {
       for edit child in @children { child.halt(edit scene) }
-      @end(edit scene, "gave up")
+      @end(edit scene, if @sort is :within(_) { "timed out" } else { "gave up" })
       return :failed
     }
   }
@@ -80,7 +80,10 @@ fn Part.tick(edit self, edit scene: Scene) -> Status {
   status
 }
 
-fn Part.is_due(self, scene: Scene) -> Bool { @sort is :only_while(test) and not scene.passes(test) }
+fn Part.is_due(self, scene: Scene) -> Bool {
+  if @sort is :within(steps) { return scene.step == @since + steps }
+  @sort is :only_while(test) and not scene.passes(test)
+}
 
 fn Part.start(edit self, edit scene: Scene) {
   @is_active = true
@@ -173,7 +176,7 @@ fn part_for(scenario: Scenario, statement: Statement, values: Values) -> Part {
     :wait(test) => :wait(filled_test(test, values))
     :when(test) => :when(filled_test(test, values))
     :only_while(test) => :only_while(filled_test(test, values))
-    :sequence | :otherwise | :choice(_) => statement.sort
+    :sequence | :otherwise | :choice(_) | :within(_) => statement.sort
   }
 
   children = statement.children.map(child => part_for(scenario, child, values))
@@ -215,6 +218,8 @@ fn Part.rows(self, indent: Str = "") -> List<Row> {
     :wait(test) => "wait until {worded(test)}"
     :when(test) => "when {worded(test)}"
     :only_while(test) => "only while {worded(test)}"
+    :within(1) => "within 1 step"
+    :within(steps) => "within {steps} steps"
     :sequence => "sequence"
     :otherwise => "otherwise"
     :choice(is_interruptible) => if is_interruptible { "interruptible choice" } else { "choice" }

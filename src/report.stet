@@ -46,6 +46,7 @@ table describe_change(change: Change) -> Str {
   :canceled    => "canceled"
   :interrupted => "interrupted"
   :gave_up     => "gave up"
+  :timed_out   => "timed out"
 }
 
 fn describe_outcome(action: Str, outcome: Outcome) -> Text {

@@ -50,7 +50,7 @@ spec fn obeys_condition(tree: Tree, world: World, event: Event) -> Bool {
     :passed_over => is_ruled_out(tree, world, event.node)
     :succeeded => not is_wait or is_finished(tree, world, event.node)
     :failed => not is_wait
-    :canceled | :interrupted | :gave_up => true
+    :canceled | :interrupted | :gave_up | :timed_out => true
   }
 }
 

@@ -72,7 +72,7 @@ spec fn is_right_statement(all: Declarations, statement: Statement, in_scope: [P
       | :wait_until(condition) => every call in conditions.mentioned(condition) {
         is_right_call(all, call, :fact, in_scope)
       }
-    :sequence | :choice | :interruptible_choice | :otherwise => true
+    :sequence | :choice | :interruptible_choice | :otherwise | :within(_) => true
   }
 }
 

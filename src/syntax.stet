@@ -13,6 +13,10 @@ pub type Meaning = kind(values: List<Name>) | fact | action | tree(body: List<St
 // that's directly in the tree has depth 1, and a block's children follow it, one deeper.
 pub data Statement { form: Form, place: Place, depth: Int } where depth >= 1
 
+const max_steps = 1_000_000
+
+pub type StepCount = Int where 1 <= it <= max_steps
+
 pub type Form =
   | sequence
   | choice
@@ -20,6 +24,7 @@ pub type Form =
   | when(Condition<Call>)
   | otherwise
   | only_while(Condition<Call>)
+  | within(steps: StepCount)
   | do(Call)
   | use(Call)
   | wait_until(Condition<Call>)
@@ -106,6 +111,12 @@ fn parse_form(edit tokens: Tokens) -> Form {
     return :only_while(conditions.parse(edit tokens))
   }
 
+  if tokens.eat_word("within") {
+    steps = tokens.number(1, max_steps)
+    if not tokens.eat_word("step") { tokens.expect_word("steps") }
+    return :within(steps)
+  }
+
   if not tokens.eat_word("wait") { fail tokens.expected("a statement, such as `do`, or `}`") }
   tokens.expect_word("until")
   :wait_until(conditions.parse(edit tokens))
@@ -113,7 +124,7 @@ fn parse_form(edit tokens: Tokens) -> Form {
 
 fn block_opened_by(form: Form) -> OpenBlock? {
   match form {
-    :sequence | :when(_) | :otherwise | :only_while(_) => :in_order
+    :sequence | :when(_) | :otherwise | :only_while(_) | :within(_) => :in_order
     :choice => :choice
     :interruptible_choice => :interruptible_choice
     :do(_) | :use(_) | :wait_until(_) => none

@@ -48,6 +48,7 @@ const plain_statements: List<Text> = [
   "wait until a",
   `sequence { }`,
   `only while a { }`,
+  `within 2 steps { }`,
   `choice { do a }`,
   `interruptible choice { otherwise { } }`,
 ]
@@ -66,6 +67,7 @@ test "each statement is accepted in just the blocks where it belongs" {
       "do a",
       `sequence {`,
       `only while a {`,
+      `within 2 steps {`,
       `choice { when a {`,
       `choice { otherwise {`,
     ] {
@@ -110,4 +112,23 @@ test "unfinished input is refused" {
   expect mistake_in(`tree t { wait ready }`) == "a.bt:1:15: expected `until`, but found `ready`"
   expect mistake_in(`tree t { only ready }`) == "a.bt:1:15: expected `while`, but found `ready`"
   expect mistake_in("action throw(end)") == "a.bt:1:17: expected `:`, but found `)`"
+}
+
+test "a `within` takes a number in digits, and either `step` or `steps`" {
+  (written, steps) = each(("1", 1), ("1000000", 1_000_000), ("007", 7), ("2# more\n", 2))
+  text = "tree t \{ within {written} {each("step", "steps")}\{} }"
+  expect parsed(text)[0].meaning is :tree(body) and body[0].form == :within(steps)
+  expect mistake_after("", `within 3{ }`) == "a.bt:2:9: expected `steps`, but found `\{`"
+}
+
+test "anything else is reported where the number should be" {
+  complaint = "a.bt:2:8: expected a number from 1 to 1000000, but found"
+  for written in "0 1000001 18446744073709551617 -1 +1 1,000 1_000 1.5 1e3 3steps few (3)".words() {
+    expect mistake_after("", "within {written} steps \{ }") == "{complaint} `{written}`"
+  }
+
+  expect mistake_after("", `within steps { }`) == "{complaint} `steps`"
+  expect mistake_after("", `within { }`) == "{complaint} `\{`"
+  expect mistake_after("", `within 1½ steps { }`) == "{complaint} the character U+00BD"
+  expect mistake_in("tree t \{\nwithin ") == "{complaint} the end of the file"
 }

@@ -3,6 +3,7 @@ import scan
 import ./source { Place, Problem, Source }
 
 const word_bytes = ascii_set_where(c => c is 'a'..='z' | 'A'..='Z' | '0'..='9' | '_')
+const number_bytes = ascii_set_where(c => c is '!'..='~' and c is not '#' | '{' | '}')
 const quote_or_line_end = ascii_set("\"\n\r")
 
 const keywords: List<Text> = [
@@ -109,6 +110,21 @@ pub fn Tokens.name(edit self, wanted: Str) -> Name {
   if word.is_empty() or keywords.has(word) { fail @expected(wanted) }
   @expect_word(word)
   Name { text: word, place }
+}
+
+// Reads a number in digits. Whatever is joined to it is part of it, so `1,000` isn't taken for 1.
+pub fn Tokens.number(edit self, low: Int, high: Int) -> Int {
+  claim if succeeds { low <= result <= high }
+
+  place = @place()
+  wanted = "a number from {low} to {high}"
+  written: Text = @scanner.eat_while(number_bytes)
+  if written.is_empty() or @scanner.peek_byte() is some(128..=255) {
+    fail Problem { ..@expected(wanted), place }
+  }
+
+  if written.parse_digits(10) is some(number) and low <= number <= high { return number }
+  fail Problem { place, message: "expected {wanted}, but found `{written}`" }
 }
 
 // Reads text between double quotes on one line, if a quote comes next.

@@ -2,13 +2,15 @@
 // A node is known by its position, so two uses of a shared tree have no node in common.
 import ./conditions { Condition }
 import ./source { Place }
+import ./syntax { StepCount }
 
 // A tree, a `use`, a `sequence` and an `otherwise` all run their children `in_order`. So does a
-// `when` or an `only while`, once its condition lets it start.
+// `within`, and a `when` or an `only while`, once its condition lets it start.
 pub type Role =
   | in_order
   | when(Condition<Text>)
   | only_while(Condition<Text>)
+  | within(steps: StepCount)
   | choice
   | interruptible_choice
   | action(Text)

@@ -132,6 +132,7 @@ fn Page.statement(edit self, edit statement: Statement) {
     :wait(_) => "wait"
     :when(_) => "when"
     :only_while(_) => "only"
+    :within(_) => "within"
     :sequence => "sequence"
     :otherwise => "otherwise"
     :choice(is_interruptible) => if is_interruptible { "interruptible" } else { "choice" }
@@ -150,6 +151,7 @@ fn Page.statement(edit self, edit statement: Statement) {
       @test(test)
     }
     :choice(is_interruptible) => if is_interruptible { @words("choice") }
+    :within(steps) => @words("{steps} {["step", "steps"][@rng.below(2)]}")
     :sequence | :otherwise => {}
   }
 

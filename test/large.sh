@@ -87,3 +87,17 @@ expect_last_line 1000000
 write_timeline 1
 "$PROGRAM" run largest.bt -t timeline --summary > out
 expect_last_line 'Unvisited: 999,993 of 1,000,000 lines'
+
+# The longest `within`, which is due in the last step.
+echo 'fact on  action go  tree t { within 1000000 steps { wait until on } }' > patient.bt
+write_timeline 1000001
+"$PROGRAM" run patient.bt -t timeline --summary | grep within > out
+expect_last_line '  patient.bt:1    within 1000000 steps  1-1000001 timed out'
+
+# 131,072 uses of a `within` in a row, each of which times out.
+sed 's/t17 { do go }/t17 { choice { within 1 step { only while not on { do miss } } otherwise { } } }/' \
+  doubling.bt > hurried.bt
+echo 'fact on  action miss' >> hurried.bt
+write_timeline 131073
+"$PROGRAM" run hurried.bt -t timeline --summary | grep -c 'timed out$' > out
+expect_last_line 131072
