@@ -63,7 +63,7 @@ pub fn advance(
     if is_try(event) and is_root(tree, event.node) { at == 0 and running is none }
   }
 
-  // A `when` starts only if its condition holds, and a wait only succeeds if its own does.
+  // A `when` or an `only while` only starts, and a wait only succeeds, if its condition holds.
   claim every event in result.events { obeys_condition(tree, world, event) }
 
   // A running action ends with the outcome that it's given, and no other action ends by itself.
@@ -77,26 +77,53 @@ pub fn advance(
     }
   }
 
-  // The highest branch that outranks the running one is the first thing to start in this step.
+  // The highest branch that outranks the running one is the first thing to start in this step,
+  // unless it's inside a block that's due.
   claim if running is some(leaf) {
     every branch in 0..leaf {
-      if takes_over(tree, world, held_back, branch, leaf) {
+      if takes_over(tree, world, held_back, starts, branch, leaf) {
         result.events.first_where(event => event.change is :started)
           == Event { node: branch, change: :started }
       }
     }
   }
 
-  // Nothing else cancels or interrupts anything.
-  claim every event in result.events {
-    if event.change is :canceled | :interrupted {
-      running is some(leaf) and is_outranked(tree, world, held_back, leaf)
+  // Otherwise the outermost block that's due ends, from the inside out, and cuts nothing else
+  // short.
+  claim if running is some(leaf) {
+    every block in 0..leaf {
+      if has_to_end(tree, world, held_back, starts, block, leaf) {
+        ends_outward(tree, block, result.events)
+      }
     }
   }
 
-  // What was running is canceled if it's outranked and unfinished, once, before all else.
+  // No other block gives up.
+  claim every event in result.events {
+    if is_giving_up(event) {
+      running is some(leaf) and has_to_end(tree, world, held_back, starts, event.node, leaf)
+    }
+  }
+
+  // No step stops in a block that's due, unless it's a `within` that has just started afresh.
+  claim if result.running is some(leaf) {
+    every block in 0..leaf {
+      if is_due(tree, world, starts, block, leaf) {
+        is_within(tree, block) and has_started(result.events, block)
+      }
+    }
+  }
+
+  // Nothing but a switch or a block that's due cancels or interrupts anything.
+  claim every event in result.events {
+    if event.change is :canceled | :interrupted {
+      running is some(leaf) and not is_undisturbed(tree, world, held_back, starts, leaf)
+    }
+  }
+
+  // For either, or both, what was running is canceled if it's unfinished, once, before all else.
   claim if running is some(leaf)
-      and is_outranked(tree, world, held_back, leaf)
+      and not is_undisturbed(tree, world, held_back, starts, leaf)
       and not is_finished(tree, world, leaf) {
     result.events.first() == Event { node: leaf, change: :canceled }
   }
@@ -105,10 +132,10 @@ pub fn advance(
     if event.change is :canceled { at == 0 and not is_finished(tree, world, event.node) }
   }
 
-  // The blocks that are interrupted are just those between the choice and what was running.
+  // The blocks that a switch interrupts are just those between the choice and what was running.
   claim if running is some(leaf) {
     every branch in 0..leaf {
-      if takes_over(tree, world, held_back, branch, leaf) {
+      if takes_over(tree, world, held_back, starts, branch, leaf) {
         every block in 0..tree.nodes.size {
           result.events.has(Event { node: block, change: :interrupted })
             == (branch < block < leaf < tree.nodes[block].end)
@@ -117,24 +144,33 @@ pub fn advance(
     }
   }
 
-  // Each is interrupted once, from the inside out, straight after what was running has ended.
+  // Each is interrupted once, from the inside out, straight after what was running has ended. Only
+  // in a block that's due may others end by themselves first.
   claim every at, event in result.events {
     if event.change is :interrupted {
       result.events.get(at - 1) is some(inner)
         and event.node < inner.node
-        and (at == 1 or inner.change is :interrupted)
+        and (at == 1
+          or inner.change is :interrupted
+          or (running is some(leaf) and any block in 0..event.node {
+            has_to_end(tree, world, held_back, starts, block, leaf)
+          }))
     }
   }
 
   // Whatever the reason, no action ends twice or is dropped without ending.
   claim is_paired(tree, running, result)
 
-  // Unless it's outranked, a fielder carries on where it was, and never goes back.
-  claim if running is some(leaf) and not is_outranked(tree, world, held_back, leaf) {
+  // Unless it's outranked or in a block that's due, a fielder carries on where it was.
+  claim if running is some(leaf) and is_undisturbed(tree, world, held_back, starts, leaf) {
     result.events.is_empty() == not is_finished(tree, world, leaf)
-      and every event in result.events {
-        if event.change is :started { event.node > leaf }
-      }
+  }
+
+  // Unless it's outranked, it never goes back.
+  claim if running is some(leaf) and not is_outranked(tree, world, held_back, leaf) {
+    every event in result.events {
+      if event.change is :started { event.node > leaf }
+    }
   }
 
   claim every at, event in result.events { keeps_order(tree, result.events.get(at - 1), event) }
@@ -143,7 +179,7 @@ pub fn advance(
   claim every at, event in result.events {
     keeps_priority(tree, result.events.get(at - 1), event)
       or (running is some(leaf)
-        and takes_over(tree, world, held_back, event.node, leaf)
+        and takes_over(tree, world, held_back, starts, event.node, leaf)
         and result.events.find_where(one => one.change is :started) == at)
   }
 
@@ -174,6 +210,10 @@ pub fn advance(
 // Why a fielder can't just carry on.
 type Interruption = switch(branch: Int) | due(block: Int)
 
+spec fn node_of(found: Interruption?) -> Int? {
+  if found is some(:switch(node) | :due(node)) { node } else { none }
+}
+
 // Of the choices that could switch and the blocks that are due, the outermost overrules the rest.
 fn interruption(
   tree: Tree,
@@ -183,10 +223,10 @@ fn interruption(
   leaf: Int,
 ) -> Interruption? {
   require 0 <= leaf < tree.nodes.size
-  claim if result is some(:switch(branch)) {
-    takes_over(tree, world, held_back, branch, leaf)
-  } else {
-    not is_outranked(tree, world, held_back, leaf)
+  claim match result {
+    some(:switch(branch)) => takes_over(tree, world, held_back, starts, branch, leaf)
+    some(:due(block)) => has_to_end(tree, world, held_back, starts, block, leaf)
+    none => is_undisturbed(tree, world, held_back, starts, leaf)
   }
 
   var found: Interruption? = none, child = leaf
@@ -196,12 +236,12 @@ fn interruption(
       child < branch < leaf and outranks(tree, world, held_back, branch, leaf)
     }
 
-    invariant every branch in child..(if found is some(:switch(at) | :due(at)) {
-      at
-    } else {
-      leaf
-    }) {
-      not outranks(tree, world, held_back, branch, leaf)
+    invariant if found is some(:due(due)) {
+      child <= due and is_due(tree, world, starts, due, leaf)
+    }
+
+    invariant every at in child..(node_of(found) else leaf) {
+      not outranks(tree, world, held_back, at, leaf) and not is_due(tree, world, starts, at, leaf)
     }
 
     match tree.nodes[block].line.role {
@@ -296,8 +336,22 @@ fn interrupted_blocks(tree: Tree, leaf: Int, branch: Int) -> List<Event> {
 
 // Plays out a step in which the block `due` has to end. `first` ends what was running inside it.
 fn leave(tree: Tree, world: World, due: Int, first: Event) -> Turn {
+  require 0 <= due < tree.nodes.size and due < first.node < tree.nodes[due].end
+  proved require tree.nodes[due].line.role is :only_while(_) | :within(_)
+  claim ends_outward(tree, due, result.events)
+  claim every at in 1..result.events.size {
+    keeps_order(tree, result.events[at - 1], result.events[at])
+  }
+
   var events = List<Event>(), last = first
   while last.node != due {
+    invariant due <= last.node < tree.nodes[due].end
+    invariant (events.first() else last) == first
+    invariant every event in events { due < event.node < tree.nodes[due].end }
+    invariant every at in 1..events.size { passes_outward(tree, due, events[at - 1], events[at]) }
+    invariant if events.last() is some(inner) { passes_outward(tree, due, inner, last) }
+    decreases last.node
+
     events.push(last)
     last = end_parent(tree, due, last)
   }
@@ -335,7 +389,7 @@ fn natural_end(tree: Tree, world: World, leaf: Int) -> Change? {
 
 // What `follow` keeps true of any two events in a row.
 spec fn leads_to(tree: Tree, world: World, event: Event, next: Event) -> Bool {
-  next.change is not :canceled | :interrupted
+  not is_cut_short(next)
     and may_come_next(tree, leaf_started_by(tree, event), next)
     and keeps_order(tree, event, next)
     and keeps_priority(tree, event, next)
@@ -359,6 +413,15 @@ spec fn passes_only_failures(
   }
 }
 
+// Each block around `to` was still running after `first`, or has started since.
+spec fn enters_by_starting(tree: Tree, events: [Event], first: Event, to: Int) -> Bool {
+  every block in 0..to {
+    if is_inside(tree, to, block) {
+      is_inside(tree, first.node, block) or has_started(events, block)
+    }
+  }
+}
+
 // How far down the tree the fielder has got after an event. Within `follow`, it never moves up.
 spec fn frontier(tree: Tree, event: Event) -> Int {
   if event.change is :started or not 0 <= event.node < tree.nodes.size {
@@ -373,6 +436,10 @@ fn follow(tree: Tree, world: World, first: Event) -> Turn {
   require 0 <= first.node < tree.nodes.size
   proved require first.change is not :canceled | :interrupted
   proved require if first.change is :passed_over { is_ruled_out(tree, world, first.node) }
+  proved require if is_giving_up(first) {
+    tree.nodes[first.node].line.role is :only_while(_) | :within(_)
+  }
+
   claim result.events.size > 0 and result.events[0] == first
   claim every at in 1..result.events.size {
     leads_to(tree, world, result.events[at - 1], result.events[at])
@@ -389,6 +456,8 @@ fn follow(tree: Tree, world: World, first: Event) -> Turn {
   claim if result.running is some(leaf) {
     passes_only_failures(tree, world, result.events, first.node, leaf)
   }
+
+  claim if result.running is some(leaf) { enters_by_starting(tree, result.events, first, leaf) }
 
   var events: List<Event> = [first], last = first
   while consequence(tree, world, last) is some(next) {
@@ -473,7 +542,11 @@ fn could_interrupt(tree: Tree, world: World, branch: Int, leaf: Int) -> Bool {
 }
 
 fn note_starts(edit starts: Starts, tree: Tree, step: Int, events: [Event]) {
-  for event in events {
+  claim has_latest_starts(starts, tree, old starts, step, events)
+
+  for at, event in events {
+    invariant has_latest_starts(starts, tree, old starts, step, events[..at])
+
     if event.change is :started and tree.nodes[event.node].line.role is :within(_) {
       starts[event.node] = step
     }
@@ -492,6 +565,8 @@ pub fn Fielder.new() -> Fielder {
   claim result.running is none
     and result.world.true_facts.is_empty()
     and result.held_back.is_empty()
+
+  claim result.world.step == 0 and result.starts.is_empty()
 
   Fielder {}
 }
@@ -522,6 +597,15 @@ pub fn Fielder.take_step(edit self, tree: Tree, step: timeline.Step) -> List<Eve
 
   // A fielder is never trapped. Wherever a step leaves it, the same facts won't interrupt it.
   claim if @running is some(leaf) { not is_outranked(tree, @world, @held_back, leaf) }
+
+  // Each `within` counts the steps from its own latest start.
+  claim @world.step == (old @world).step + 1
+  claim has_latest_starts(@starts, tree, old @starts, @world.step, result)
+
+  // No step ends in an `only while` whose condition is false, or a `within` whose time is up.
+  claim if @running is some(leaf) {
+    every block in 0..leaf { not is_due(tree, @world, @starts, block, leaf) }
+  }
 
   for fact, is_true in step.facts {
     if is_true { @world.true_facts.add(fact) } else { _ = @world.true_facts.swap_remove(fact) }

@@ -17,6 +17,10 @@ spec fn has_failed(events: [Event], node: Int) -> Bool {
   events.has(Event { node, change: :failed })
 }
 
+spec fn has_started(events: [Event], node: Int) -> Bool {
+  events.has(Event { node, change: :started })
+}
+
 // The branch is above the active path, it has failed, and its condition hasn't been false since.
 spec fn is_held_back_after(
   tree: Tree,
@@ -37,11 +41,12 @@ spec fn is_ready(tree: Tree, world: World, branch: Int) -> Bool {
 }
 
 spec fn is_ruled_out(tree: Tree, world: World, at: Int) -> Bool {
-  tree.nodes[at].line.role is :when(_) and not is_ready(tree, world, at)
+  tree.nodes[at].line.role is :when(condition) | :only_while(condition)
+    and not conditions.is_true(condition, world.true_facts)
 }
 
-// Only a `when` whose condition is false is passed over, and that one never starts. A wait never
-// fails, and only succeeds if its condition holds.
+// Only a `when` or an `only while` whose condition is false is passed over, and that one never
+// starts. A wait never fails, and only succeeds if its condition holds.
 spec fn obeys_condition(tree: Tree, world: World, event: Event) -> Bool {
   if not 0 <= event.node < tree.nodes.size { return false }
   is_wait = tree.nodes[event.node].line.role is :wait(_)
@@ -58,10 +63,121 @@ spec fn is_outranked(tree: Tree, world: World, held_back: Set<Int>, leaf: Int) -
   any branch in 0..leaf { outranks(tree, world, held_back, branch, leaf) }
 }
 
-// Of all such branches, the one that's first in the tree has the highest priority.
-spec fn takes_over(tree: Tree, world: World, held_back: Set<Int>, branch: Int, leaf: Int) -> Bool {
+spec fn is_inside(tree: Tree, at: Int, block: Int) -> Bool {
+  0 <= block < tree.nodes.size and block < at < tree.nodes[block].end
+}
+
+spec fn is_within(tree: Tree, at: Int) -> Bool {
+  0 <= at < tree.nodes.size and tree.nodes[at].line.role is :within(_)
+}
+
+// The block is around the leaf, and its condition is false or its time is up. A `within` with no
+// start counts as due, so that forgetting a start can't satisfy a claim.
+spec fn is_due(tree: Tree, world: World, starts: Starts, block: Int, leaf: Int) -> Bool {
+  if not is_inside(tree, leaf, block) { return false }
+  match tree.nodes[block].line.role {
+    :only_while(condition) => not conditions.is_true(condition, world.true_facts)
+    :within(steps) => if starts.get(block) is some(start) { world.step >= start + steps }
+    else => false
+  }
+}
+
+// Each `within` that starts in this step has this step's number, and nothing else has changed.
+spec fn has_latest_starts(
+  after: Starts,
+  tree: Tree,
+  before: Starts,
+  step: Int,
+  events: [Event],
+) -> Bool {
+  every block: Int {
+    if is_within(tree, block) and has_started(events, block) {
+      after.get(block) is some(start) and start == step
+    } else {
+      after.get(block) == before.get(block)
+    }
+  }
+}
+
+// No node before `node` is a branch that outranks the leaf, or a block that's due. Of all such
+// nodes, the first in the tree is the outermost and the highest, so it has priority.
+spec fn has_priority(
+  tree: Tree,
+  world: World,
+  held_back: Set<Int>,
+  starts: Starts,
+  node: Int,
+  leaf: Int,
+) -> Bool {
+  every earlier in 0..node {
+    not outranks(tree, world, held_back, earlier, leaf)
+      and not is_due(tree, world, starts, earlier, leaf)
+  }
+}
+
+spec fn takes_over(
+  tree: Tree,
+  world: World,
+  held_back: Set<Int>,
+  starts: Starts,
+  branch: Int,
+  leaf: Int,
+) -> Bool {
   outranks(tree, world, held_back, branch, leaf)
-    and every higher in 0..branch { not outranks(tree, world, held_back, higher, leaf) }
+    and has_priority(tree, world, held_back, starts, branch, leaf)
+}
+
+spec fn has_to_end(
+  tree: Tree,
+  world: World,
+  held_back: Set<Int>,
+  starts: Starts,
+  block: Int,
+  leaf: Int,
+) -> Bool {
+  is_due(tree, world, starts, block, leaf)
+    and has_priority(tree, world, held_back, starts, block, leaf)
+}
+
+spec fn is_undisturbed(
+  tree: Tree,
+  world: World,
+  held_back: Set<Int>,
+  starts: Starts,
+  leaf: Int,
+) -> Bool {
+  has_priority(tree, world, held_back, starts, leaf, leaf)
+}
+
+// The block `due` ends. After the first event, nothing happens in it but endings that pass outward.
+// Outside it, nothing is cut short, and only what comes after it is tried.
+spec fn ends_outward(tree: Tree, due: Int, events: [Event]) -> Bool {
+  (any event in events { event.node == due }) and every at in 1..events.size {
+    if due <= events[at].node < tree.nodes[due].end {
+      passes_outward(tree, due, events[at - 1], events[at])
+    } else {
+      not is_cut_short(events[at]) and (not is_try(events[at]) or events[at].node > due)
+    }
+  }
+}
+
+// A block ends as its child did, unless that was cut short or it would go on to another. Then it
+// gives up if it's the block `due`, and is interrupted if not.
+spec fn passes_outward(tree: Tree, due: Int, inner: Event, outer: Event) -> Bool {
+  if not is_of_child(tree, outer.node, inner) { return false }
+  would_go_on = tree.nodes[inner.node].end < tree.nodes[outer.node].end
+    and if is_choice(tree, outer.node) {
+      inner.change is :failed
+    } else {
+      inner.change is :succeeded
+    }
+
+  if inner.change is :succeeded | :failed and not would_go_on {
+    return outer.change == inner.change
+  }
+
+  if outer.node != due { return outer.change is :interrupted }
+  if is_within(tree, due) { outer.change is :timed_out } else { outer.change is :gave_up }
 }
 
 // The timeline gives an outcome for this action, or this wait's condition holds.
@@ -87,7 +203,7 @@ spec fn is_root(tree: Tree, at: Int) -> Bool {
 }
 
 spec fn ends_the_tree(tree: Tree, event: Event) -> Bool {
-  is_root(tree, event.node) and event.change is :succeeded | :failed | :passed_over
+  is_root(tree, event.node) and (event.change is :succeeded or is_failure(event))
 }
 
 spec fn is_action(tree: Tree, at: Int) -> Bool {
@@ -123,25 +239,26 @@ spec fn is_paired(tree: Tree, running_before: Int?, turn: Turn) -> Bool {
 }
 
 spec fn is_sequence(tree: Tree, at: Int) -> Bool {
-  0 <= at < tree.nodes.size and tree.nodes[at].line.role is :in_order | :when(_)
+  0 <= at < tree.nodes.size
+    and tree.nodes[at].line.role is :in_order | :when(_) | :only_while(_) | :within(_)
 }
 
-// Returns the child that's due in a sequence after an event, or the sequence's `end` if it has no
+// Returns the child that's next in a sequence after an event, or the sequence's `end` if it has no
 // more. That's none unless the event starts the sequence or is the success of one of its children.
-spec fn due_child(tree: Tree, sequence: Int, event: Event) -> Int? {
+spec fn next_child(tree: Tree, sequence: Int, event: Event) -> Int? {
   if not 0 <= event.node < tree.nodes.size { return none }
   if event.node == sequence and event.change is :started { return sequence + 1 }
   node = tree.nodes[event.node]
   if node.parent == sequence and event.change is :succeeded { node.end } else { none }
 }
 
-// A sequence's child is only tried when it's due. The sequence only succeeds after its last child,
+// A sequence's child is only tried in its turn. The sequence only succeeds after its last child,
 // and only fails straight after one of them.
 spec fn keeps_order(tree: Tree, previous: Event?, event: Event) -> Bool {
   if not 0 <= event.node < tree.nodes.size { return false }
   node = tree.nodes[event.node]
   if is_try(event) and node.parent is some(sequence) and is_sequence(tree, sequence) {
-    return previous is some(cause) and due_child(tree, sequence, cause) == event.node
+    return previous is some(cause) and next_child(tree, sequence, cause) == event.node
   }
 
   if event.change is :failed and is_sequence(tree, event.node) {
@@ -149,13 +266,21 @@ spec fn keeps_order(tree: Tree, previous: Event?, event: Event) -> Bool {
   }
 
   if event.change is :succeeded and is_sequence(tree, event.node) {
-    previous is some(cause) and due_child(tree, event.node, cause) == node.end
+    previous is some(cause) and next_child(tree, event.node, cause) == node.end
   }
 }
 
 spec fn is_try(event: Event) -> Bool { event.change is :started | :passed_over }
 
-spec fn is_failure(event: Event) -> Bool { event.change is :failed | :passed_over }
+spec fn is_failure(event: Event) -> Bool {
+  event.change is :failed | :passed_over or is_giving_up(event)
+}
+
+spec fn is_giving_up(event: Event) -> Bool { event.change is :gave_up | :timed_out }
+
+spec fn is_cut_short(event: Event) -> Bool {
+  event.change is :canceled | :interrupted or is_giving_up(event)
+}
 
 spec fn is_of_child(tree: Tree, block: Int, event: Event) -> Bool {
   0 <= event.node < tree.nodes.size and tree.nodes[event.node].parent == block
@@ -165,25 +290,25 @@ spec fn is_choice(tree: Tree, at: Int) -> Bool {
   0 <= at < tree.nodes.size and tree.nodes[at].line.role is :choice | :interruptible_choice
 }
 
-// Returns the branch that's due in a choice after an event, or the choice's `end` if it has no
+// Returns the branch that's next in a choice after an event, or the choice's `end` if it has no
 // more. That's none unless the event starts the choice or is the failure of one of its branches.
-spec fn due_branch(tree: Tree, choice: Int, event: Event) -> Int? {
+spec fn next_branch(tree: Tree, choice: Int, event: Event) -> Int? {
   if event.node == choice and event.change is :started { return choice + 1 }
   if is_of_child(tree, choice, event) and is_failure(event) { return tree.nodes[event.node].end }
   none
 }
 
-// A choice's branch is only tried when it's due. The choice only fails after its last branch, and
+// A choice's branch is only tried in its turn. The choice only fails after its last branch, and
 // only succeeds straight after one of them.
 spec fn keeps_priority(tree: Tree, previous: Event?, event: Event) -> Bool {
   if not 0 <= event.node < tree.nodes.size { return false }
   node = tree.nodes[event.node]
   if is_try(event) and node.parent is some(choice) and is_choice(tree, choice) {
-    return previous is some(cause) and due_branch(tree, choice, cause) == event.node
+    return previous is some(cause) and next_branch(tree, choice, cause) == event.node
   }
 
   if event.change is :failed and is_choice(tree, event.node) {
-    return previous is some(cause) and due_branch(tree, event.node, cause) == node.end
+    return previous is some(cause) and next_branch(tree, event.node, cause) == node.end
   }
 
   if event.change is :succeeded and is_choice(tree, event.node) {
