@@ -43,9 +43,11 @@ All the files on the command line share their names, in any order. Line breaks a
 | `use TREE` | Runs a shared tree. Each use has its own progress. |
 | `sequence { … }` | Runs its children in order, resuming at the unfinished one, and fails if one fails. The body of a tree, a `when` or an `otherwise` is a sequence too. |
 | `choice { … }` | Tries its children in order until one succeeds, and fails if none does. It stays with the child that's running. |
-| `interruptible choice { … }` | The same, but it switches as soon as a higher branch's condition holds, unless that branch is held back, and cancels what was running. Its children are all `when` or `otherwise`. |
+| `interruptible choice { … }` | The same, but it switches as soon as a higher branch's condition holds, unless that branch is held back or the choice is in a block that's due, and cancels what was running. Its children are all `when` or `otherwise`. |
 | `when CONDITION { … }` | A branch of a choice, which only starts if the condition holds. |
 | `otherwise { … }` | A choice's last branch, with no condition. |
+| `only while CONDITION { … }` | A sequence that gives up when the condition is false. If it's false already, the block doesn't start, and counts as a failure. |
+| `within N steps { … }` | A sequence that gives up N steps after it starts. N is in digits, from 1 to 1000000, and `step` will do for `steps`. |
 
 A condition joins facts with `not`, `and`, `or` and parentheses.
 
@@ -74,6 +76,57 @@ interruptible choice {
 - The highest other branch that's ready still takes over, in that choice or in one nested inside it.
 - Only interrupting is held back. A choice that starts afresh, or moves on after a branch fails, tries its branches in order, held back or not.
 - Each use of a shared tree keeps track of this for itself.
+
+### Giving up
+
+This fielder leaves the ball if they're called off, and throws to the bowler if the keeper takes too long. It's examples/sweeper.bt:
+
+```
+tree sweeper {
+  choice {
+    sequence {
+      only while not called_off { do chase  do pick_up }
+      choice {
+        within 2 steps { wait until gloves_ready(keeper)  do throw(keeper) }
+        do throw(bowler)
+      }
+    }
+    do walk_in
+  }
+}
+```
+
+In examples/called_off.timeline, they're called off in step 2. They pick the next ball up in step 6, and the keeper never gets back.
+
+    out/fielder run examples/common.bt examples/sweeper.bt --timeline examples/called_off.timeline --summary
+
+```
+Summary of 8 steps
+  examples/sweeper.bt:1   tree sweeper                               1-3 succeeded, 4-8 still running
+  examples/sweeper.bt:2     choice                                   1-3 succeeded, 4-8 still running
+  examples/sweeper.bt:3       sequence                               1-2 failed, 4-8 still running
+  examples/sweeper.bt:4         only while not called_off            1-2 gave up, 4-6 succeeded
+  examples/sweeper.bt:4           do chase                           1-2 canceled, 4-5 succeeded
+  examples/sweeper.bt:4           do pick_up                         5-6 succeeded
+  examples/sweeper.bt:5         choice                               6-8 still running
+  examples/sweeper.bt:6           within 2 steps                     6-8 timed out
+  examples/sweeper.bt:6             wait until gloves_ready(keeper)  6-8 canceled
+! examples/sweeper.bt:6             do throw(keeper)                 unvisited
+  examples/sweeper.bt:7           do throw(bowler)                   8 still running
+  examples/sweeper.bt:10      do walk_in                             2-3 succeeded
+Unvisited: 1 of 12 lines
+```
+
+An `only while` is **due** in the first step after its start in which its condition is false. A `within N steps` that started in step S is due in step S + N. Every start counts afresh, and a switch inside it doesn't restart the count. In the step in which a block is due:
+
+- Nothing inside it is tried or started, so no choice inside it switches.
+- If the running action or wait doesn't finish in that step, it's canceled, and the block gives up.
+- If it does finish, its ending passes outward, up to the first block that would go on to another child. If that ends the due block, it simply succeeds or fails. Otherwise it gives up.
+- A block that gives up ends as `gave up` (`only while`) or `timed out` (`within`), and the blocks still running inside it are `interrupted`.
+- To the block around it that's a failure, and the fielder goes on in the same step. A branch that fails this way is held back like any other.
+- Of nested blocks that are due together, only the outermost can give up. If a choice around it switches in that step, the switch wins, and the block is `interrupted`.
+
+A plain `when` never gives up: it carries on when its condition stops holding. `only`, `while`, `within` and `steps` can be used as names.
 
 ## Timelines
 
@@ -126,7 +179,7 @@ The proofs begin with files that have been parsed, and end before anything is pr
 
 **Expanding** (src/expand.stet, src/tree.stet)
 
-- Each use of a shared tree gets its own copy of the whole body, in order, inside that use. The copy's actions and conditions have that use's arguments, by position, and no other's. A fielder's progress is the one line that it's on and the lines that are held back, so each use has its own.
+- Each use of a shared tree gets its own copy of the whole body, in order, inside that use. The copy's actions and conditions have that use's arguments, by position, and no other's. A fielder's progress is the one line that it's on, the lines that are held back and the step in which each `within` line last started, so each use has its own.
 - In files that are accepted, no tree expands to more than 1,000,000 lines. Each has exactly as many as were counted when it was checked (src/sizes.stet).
 - A timeline spells a fact or an action just as an expanded tree does (src/arguments.stet).
 
@@ -135,12 +188,15 @@ The proofs begin with files that have been parsed, and end before anything is pr
 - Facts start false, and last until a step changes them. An outcome only counts in its own step. Each step goes on from where the last one stopped.
 - `not`, `and` and `or` have their usual meanings (src/conditions.stet).
 - An idle tree starts from its top, and a tree starts at no other time. A step only stops at an action, at a wait whose condition is false, or at the end of the tree, and it never loops forever.
-- A `when` starts only if its condition holds, and is passed over only if it doesn't. A wait succeeds as soon as its condition holds, and never fails.
+- A `when` or an `only while` starts only if its condition holds, and is passed over only if it doesn't. A wait succeeds as soon as its condition holds, and never fails.
 - A running action ends with the outcome that the timeline gives it, and no action succeeds or fails otherwise.
-- If a higher branch of an interruptible choice has a condition that holds and isn't held back, the highest such branch is the first thing to start in that step. Just the blocks between that choice and what was running are interrupted, once each. Nothing else cancels or interrupts anything.
-- The action or wait that it takes over from is canceled exactly once, before anything starts, unless it finished in that step. None ends twice, or is dropped without ending.
-- A branch above the running one is held back just if it has failed and its condition hasn't been false since. Wherever a step leaves the fielder, the same facts won't interrupt it in the next.
-- Unless it's interrupted, the fielder stays on an unfinished action or wait, and never goes back to an earlier line until the tree has ended. A sequence's child starts only at the sequence's start or on the success of the child before it. A sequence succeeds only after its last child, and fails only when a child does.
+- If a higher branch of an interruptible choice has a condition that holds and isn't held back, the highest such branch is the first thing to start in that step, unless its choice is inside a block that's due. Just the blocks between that choice and what was running are interrupted, once each.
+- Unless a choice around it switches, the outermost block that's due ends in that step, and nothing inside it is tried. Each block from the inside out ends as its child did, until that child was stopped or the block would go on to another. From there on they're interrupted, and the due block gives up or times out. No other block gives up.
+- Nothing but a switch or a block that gives up cancels or interrupts anything.
+- No step ends inside an `only while` whose condition is false, or inside a `within` whose time is up. Each `within` line counts the steps from its own latest start.
+- The action or wait that's stopped, by a switch or by a due block or by both, is canceled exactly once, before anything starts, unless it finished in that step. None ends twice, or is dropped without ending.
+- A branch above the running one is held back just if it has failed and its condition hasn't been false since. Wherever a step leaves the fielder, the same facts won't make a choice switch in the next.
+- Unless there's a switch or a block is due, the fielder stays on an unfinished action or wait. Without a switch, it never goes back to an earlier line until the tree has ended. A sequence's child starts only at the sequence's start or on the success of the child before it. A sequence succeeds only after its last child, and fails only when a child does. The same goes for an `only while` or a `within` that doesn't give up, and one that does counts as a child that failed.
 - Apart from such a switch, a choice tries a branch only at its own start or on the failure of the branch before it. It succeeds only when a branch does, and fails only after its last one.
 
 **The record behind the summary** (src/history.stet)
@@ -149,7 +205,7 @@ The proofs begin with files that have been parsed, and end before anything is pr
 
 **Only tested**
 
-- Parsing, including how a condition is grouped and where a statement may stand, and gathering the declarations of all the files.
+- Parsing, including how a condition is grouped, the number in a `within` and where a statement may stand, and gathering the declarations of all the files.
 - That a tree that uses itself is refused. Expanding relies on that to come to an end.
 - That files with no mistake are accepted, even with a tree of exactly 1,000,000 lines, which trees are reported as too large, the rules that a kind's values differ and that no parameter is named like one, and each message's words and place.
 - Which tree is followed without `--tree`, handing each step from the timeline to the fielder and the record, and all the printed text.

@@ -8,6 +8,9 @@ import ./written { Project }
 const common: [u8] = embed "../examples/common.bt"
 const cover: [u8] = embed "../examples/cover.bt"
 const drive: [u8] = embed "../examples/drive.timeline"
+const sweeper: [u8] = embed "../examples/sweeper.bt"
+const called_off: [u8] = embed "../examples/called_off.timeline"
+const readme: [u8] = embed "../README.md"
 
 fn with_examples(scene: fn()) {
   scenarios.run(main, autostart: false, files: [("common.bt", common), ("cover.bt", cover)], scene)
@@ -913,6 +916,22 @@ test "check refuses a `within` of no steps" with scenarios {
       exit_code: 1,
       stderr: "f.bt:3:10: expected a number from 1 to 1000000, but found `0`\n",
     }
+  })
+}
+
+test "the README's example of giving up runs as shown" with scenarios {
+  files = [
+    ("examples/common.bt", common),
+    ("examples/sweeper.bt", sweeper),
+    ("examples/called_off.timeline", called_off),
+  ]
+  command =
+    "run examples/common.bt examples/sweeper.bt --timeline examples/called_off.timeline --summary"
+  scenarios.run(main, autostart: false, files: files, () => {
+    result = run_command(command)
+    expect (result.exit_code, result.stderr) == (0, "")
+    expect readme.contains(sweeper)
+    expect readme.contains("out/fielder {command}\n\n```\n{result.stdout}```\n")
   })
 }
 
