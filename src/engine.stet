@@ -544,9 +544,7 @@ fn could_interrupt(tree: Tree, world: World, branch: Int, leaf: Int) -> Bool {
 fn note_starts(edit starts: Starts, tree: Tree, step: Int, events: [Event]) {
   claim has_latest_starts(starts, tree, old starts, step, events)
 
-  for at, event in events {
-    invariant has_latest_starts(starts, tree, old starts, step, events[..at])
-
+  for event in events {
     if event.change is :started and tree.nodes[event.node].line.role is :within(_) {
       starts[event.node] = step
     }
