@@ -1,14 +1,19 @@
 # Notes
 
+## Open question
+- With `--steps`, should a line that ran only outside the range be marked `unvisited`? The ticket narrows the summary, but neither its words nor its cases cover such a line, and rule 6 forbids the mark. So its row has no mark and no runs, and `Unvisited:` counts over the whole timeline. Marking it would need a change to rule 6.
+
 ## Rules that always hold
 1. An interruptible choice switches to a higher branch in the first step in which that branch's condition holds, unless the branch has failed and its condition hasn't been false since. Then it never does. Nor does it switch inside an `only while` or a `within` that's due. Nothing interrupts a fielder but a switch, or a block that gives up.
 2. An action that's stopped, by a switch or by giving up or both at once, is canceled exactly once. No action ends twice, or is dropped without ending.
 3. A sequence resumes at its unfinished child, unless it's a block that's due or is inside one. Then it starts no other child. It never repeats or skips one.
 4. Each use of a shared tree has its own progress and its own arguments, and counts its own steps, from the latest start of its own `within`.
 5. Files with a wrong argument, an unknown name or a tree that uses itself are refused before anything runs.
-6. A line is marked unvisited only if it never ran, and every line that never ran is marked.
+6. A line is marked unvisited only if it never ran, and every line that never ran is marked. That's over the whole timeline, even with `--steps`.
 7. No tree in files that pass `check` expands to more than 1,000,000 lines.
 8. No step ends inside an `only while` whose condition is false, or inside a `within` whose time is up. Neither gives up unless it's due.
+9. A step that's printed reads exactly as it does without `--steps`.
+10. With `--steps`, the summary lists every run that shares a step with the range, and no other, with the same steps and ending as without it.
 
 ## Other rules
 - When the whole tree ends, it starts again from its top in the next step.
@@ -29,3 +34,5 @@
 - The length of an expanded line has no limit.
 - The printed tree has one row for each statement, with its arguments filled in, and no comments or braces.
 - If several sets of trees use themselves, only one of those cycles is reported at a time.
+- The numbers in `--steps` may have leading zeros, which aren't printed, and any number of digits. The heading names the range even if that's the whole timeline.
+- A malformed `--steps` is refused before any file is read. One that begins past the last step is only reported if the files have no mistakes.
