@@ -8,6 +8,7 @@ import ./history { History }
 import ./library { Library, NoRoot }
 import ./report { Listing }
 import ./source { Refusal, Source }
+import ./step_range { PastTheEnd, StepRange }
 import ./timeline
 
 // Checks cricket fielders' behavior trees, and shows what they do in a scenario.
@@ -24,13 +25,17 @@ data Run {
   timeline: cli.File,  // the facts and action outcomes of each step
   tree: Text?,         // the tree to follow, if there are several, with any arguments
   summary: Bool,       // print only the summary
+  steps: StepRange?,   // print and summarize only steps A to B, or only step A
 }
 
 type TreeFiles = List<cli.File> where it.size > 0
 
 Command is cli.Cli
 Show is cli.Cli { tree as "--tree NAME" }
-Run is cli.Cli { timeline as "-t --timeline FILE", tree as "--tree NAME" }
+
+Run is cli.Cli {
+  timeline as "-t --timeline FILE", tree as "--tree NAME", steps as "--steps A-B"
+}
 
 const mistake_in_input: u8 = 1
 const cannot_run: u8 = 2
@@ -59,6 +64,7 @@ fn run(files: [cli.File], options: Run) {
   loaded = load(files)
   root = loaded.root(options.tree)
   steps = timeline.parse(read_source(options.timeline), loaded)
+  range = options.steps?.fitted_to(steps.size)
   tree = expand.expand(loaded, root)
   listing = Listing.of(tree)
   var fielder = Fielder.new(), history = History.new(tree.nodes.size)
@@ -66,7 +72,7 @@ fn run(files: [cli.File], options: Run) {
     for at, step in steps {
       events = fielder.take_step(tree, step)
       history.record(events)
-      if options.summary { continue }
+      if options.summary or (range is some(wanted) and not wanted.has(at + 1)) { continue }
       print(report.step_heading(tree, at + 1, step, events))
       listing.print_step(tree, events, fielder, print)
       print("\n")
@@ -94,6 +100,10 @@ fn main() -> u8 {
       }
       NoRoot(e) => {
         io.print_error("fielder: {e.message}")
+        cannot_run
+      }
+      PastTheEnd(e) => {
+        io.print_error("fielder: --steps: the timeline ends at step {e.step_count}")
         cannot_run
       }
       io.Error(e) => io.report(cannot_run, "fielder: {e}")

@@ -935,6 +935,54 @@ test "the README's example of giving up runs as shown" with scenarios {
   })
 }
 
+const mid_on = "action walk_in\ntree mid_on \{\n  do walk_in\n}\n"
+const six_steps = "step  step walk_in fails  step  step  step walk_in succeeds  step"
+
+fn with_mid_on(scene: fn()) {
+  scenarios.run(main, autostart: false, () => {
+    write_file("f.bt", mid_on)
+    write_file("t", six_steps)
+    scene()
+  })
+}
+
+test "--steps prints only those steps, as they read without it" with scenarios {
+  with_mid_on(() => {
+    whole = run_command("run f.bt -t t").stdout.split_text("\n\n").map(step => "{step}\n\n")
+    for first in 1..=6 {
+      for last in first..=6 {
+        printed = run_command("run f.bt -t t --steps {first}-{last}").stdout
+        expect printed.starts_with("{whole[first - 1..last].join("")}Summary of ")
+      }
+    }
+  })
+}
+
+test "a wrong --steps is a wrong command line" with scenarios {
+  with_mid_on(() => {
+    for range in ["7-9", "7", "99999999999999999999"] {
+      expect run_command("run f.bt -t t --steps {range}")
+        == usage_error("--steps: the timeline ends at step 6")
+    }
+
+    for range in ["4-2", "0-3", "-3", "two", "''"] {
+      expect run_command("run f.bt -t t --steps {range}") == usage_error(
+        "--steps must be A or A-B, in digits, with A at least 1 and B at least A (see --help)"
+      )
+    }
+  })
+}
+
+test "mistakes in files come after a malformed --steps, and before one past the end"
+    with scenarios {
+  with_mid_on(() => {
+    write_file("t", "step  step sledge fails")
+    expect run_command("run f.bt -t t --steps 0").exit_code == 2
+    expect run_command("run f.bt -t t --steps {each(1, 9)}")
+      == CommandResult { exit_code: 1, stderr: "t:1:12: `sledge` isn't declared as an action\n" }
+  })
+}
+
 fn with_project(project: Project, scene: fn()) {
   scenarios.run(main, autostart: false, () => {
     for page in project.pages { write_file(page.name, page.text) }
