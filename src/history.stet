@@ -1,5 +1,6 @@
 // Remembers in which steps each node ran, over a whole timeline.
 import ./engine { Change, Event }
+import ./step_range { StepRange }
 
 // One run of a node. It has no ending while it's still going on.
 pub data Visit { first_step: Int, ending: Ending? = none }
@@ -73,3 +74,10 @@ proof fn ends_the_last(before: [Visit], after: [Visit], step: Int, change: Chang
 }
 
 pub fn History.is_unvisited(self, node: Int) -> Bool { @visits[node].is_empty() }
+
+// Lists the node's visits that share a step with the range, each of them whole.
+pub fn History.visits_in(self, node: Int, range: StepRange) -> List<Visit> {
+  @visits[node].filter(visit => {
+    max(visit.first_step, range.first) <= min(visit.ending?.step else @step_count, range.last)
+  })
+}

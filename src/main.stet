@@ -78,7 +78,7 @@ fn run(files: [cli.File], options: Run) {
       print("\n")
     }
 
-    listing.print_summary(history, print)
+    listing.print_summary(history, range, print)
   })
 }
 

@@ -13,10 +13,12 @@ type Part {
   current: Int = 0,
   is_active: Bool = false,
   is_held_back: Bool = false,
-  since: Int = 0,           // the step in which it last started
-  notes: List<Text> = [],   // on this step
-  visits: List<Text> = [],  // that have ended
+  since: Int = 0,            // the step in which it last started
+  notes: List<Text> = [],    // on this step
+  visits: List<Visit> = [],  // that have ended
 }
+
+type Visit { steps: List<Int>, text: Text }
 
 // `finished` holds the outcome of the action that was running, if this step gives it one.
 type Scene {
@@ -94,7 +96,7 @@ fn Part.start(edit self, edit scene: Scene) {
 
 fn Part.end(edit self, edit scene: Scene, ending: Str) {
   @is_active = false
-  @visits.push("{@steps_until(scene.step)} {ending}")
+  @visits.push(@visit_until(scene.step, ending))
   @note(edit scene, ending)
 }
 
@@ -103,8 +105,9 @@ fn Part.note(edit self, edit scene: Scene, note: Str) {
   if @sort is :act(action) { scene.log.push("{action.spelled()} {note}") }
 }
 
-fn Part.steps_until(self, step: Int) -> Text {
-  if @since == step { "{step}" } else { "{@since}-{step}" }
+fn Part.visit_until(self, step: Int, ending: Str) -> Visit {
+  text = if @since == step { "{step} {ending}" } else { "{@since}-{step} {ending}" }
+  Visit { steps: List.filled_by(step - @since + 1, at => @since + at), text }
 }
 
 fn Part.tick_children(edit self, edit scene: Scene, moves_on: Status) -> Status {
@@ -254,10 +257,23 @@ fn Part.annotated(self, annotate: fn(Part) -> (Char, List<Text>)) -> Text {
 // All that `show`, `run` and `run --summary` print.
 pub data Printed { show: Text, run: Text, summary: Text }
 
-pub fn printed(scenario: Scenario) -> Printed {
-  var root = root_of(scenario), scene = Scene {}, steps = ""
-  for step in scenario.steps { steps += take_step(edit root, edit scene, step) }
-  summary = summarize(root, scene.step)
+// `asked` is the two numbers of `--steps`.
+pub fn printed(scenario: Scenario, asked: (Int, Int)? = none) -> Printed {
+  var root = root_of(scenario), scene = Scene {}, steps = "", shown = List<Int>()
+  for step in scenario.steps {
+    text = take_step(edit root, edit scene, step)
+    if asked is some((from, to)) and not (from <= scene.step <= to) { continue }
+    steps += text
+    shown.push(scene.step)
+  }
+
+  extent: Text = match shown {
+    _ if asked is none => scene.step.with_noun("step", "steps")
+    [only] => "step {only}"
+    else => "steps {shown[0]}-{shown[shown.size - 1]}"
+  }
+
+  summary = "Summary of {extent}\n" + summarize(root, scene.step, shown)
   show = root.placed_rows().map(row => "{row.text}\n").join("")
   Printed { show, run: steps + summary, summary }
 }
@@ -309,19 +325,16 @@ fn Part.annotation_in_step(self) -> (Char, List<Text>) {
 
 fn Part.is_unvisited(self) -> Bool { @since == 0 }
 
-fn Part.annotation_in_summary(self, last_step: Int) -> (Char, List<Text>) {
+fn Part.annotation_in_summary(self, last_step: Int, shown: [Int]) -> (Char, List<Text>) {
   if @is_unvisited() { return ('!', ["unvisited"]) }
-  if @is_active {
-    return (' ', @visits + ["{@steps_until(last_step)} still running"])
-  }
-
-  (' ', @visits)
+  var visits = @visits
+  if @is_active { visits.push(@visit_until(last_step, "still running")) }
+  (' ', visits.filter(visit => visit.steps.any(step => shown.has(step))).map(visit => visit.text))
 }
 
-fn summarize(root: Part, last_step: Int) -> Text {
+fn summarize(root: Part, last_step: Int, shown: [Int]) -> Text {
   rows = root.rows()
   unvisited = rows.count(row => row.part.is_unvisited())
-  "Summary of {last_step.with_noun("step", "steps")}\n"
-    + root.annotated(part => part.annotation_in_summary(last_step))
+  root.annotated(part => part.annotation_in_summary(last_step, shown))
     + "Unvisited: {unvisited.with_commas()} of {rows.size.with_noun("line", "lines")}\n"
 }

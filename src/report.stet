@@ -2,6 +2,7 @@
 import printf
 import ./engine { Change, Event, Fielder }
 import ./history { History, Visit }
+import ./step_range { StepRange }
 import ./timeline { Outcome, Step }
 import ./tree { Tree }
 
@@ -102,21 +103,33 @@ pub fn Listing.print_step<E>(
   for at, note in notes { print(@annotated(at, markers[at], note.join(", "))) }
 }
 
-// Notes the steps in which each line ran, and marks the lines that never did with `!`.
-pub fn Listing.print_summary<E>(self, history: History, print: fn([u8]) fails E) {
-  print("Summary of {history.step_count.with_noun("step", "steps")}\n")
+// Notes the steps in which each line ran, and marks the lines that never did with `!`. A line
+// that only ran outside the range was still visited, so it has neither a note nor a mark.
+pub fn Listing.print_summary<E>(
+  self,
+  history: History,
+  range: StepRange?,
+  print: fn([u8]) fails E,
+) {
+  print("Summary of {describe_extent(range, history.step_count)}\n")
   var unvisited = 0
   for at, visits in history.visits {
     if history.is_unvisited(at) {
       unvisited += 1
       print(@annotated(at, '!', "unvisited"))
     } else {
-      note = visits.map(visit => describe_visit(visit, history.step_count)).join(", ")
+      listed = if range is some(wanted) { history.visits_in(at, wanted) } else { visits }
+      note = listed.map(visit => describe_visit(visit, history.step_count)).join(", ")
       print(@annotated(at, ' ', note))
     }
   }
 
   print("Unvisited: {unvisited.with_commas()} of {@rows.size.with_noun("line", "lines")}\n")
+}
+
+fn describe_extent(range: StepRange?, step_count: Int) -> Text {
+  wanted = range else return step_count.with_noun("step", "steps")
+  if wanted.first == wanted.last { "step {wanted}" } else { "steps {wanted}" }
 }
 
 fn describe_visit(visit: Visit, step_count: Int) -> Text {

@@ -3,7 +3,7 @@
 // Both ends are included.
 pub type StepRange { pub readonly first: Int, pub readonly last: Int }
 
-StepRange is Shown {
+pub StepRange is Shown {
   fn text(self) -> Text {
     if @first == @last { "{@first}" } else { "{@first}-{@last}" }
   }
