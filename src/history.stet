@@ -77,7 +77,31 @@ pub fn History.is_unvisited(self, node: Int) -> Bool { @visits[node].is_empty() 
 
 // Lists the node's visits that share a step with the range, each of them whole.
 pub fn History.visits_in(self, node: Int, range: StepRange) -> List<Visit> {
-  @visits[node].filter(visit => {
-    max(visit.first_step, range.first) <= min(visit.ending?.step else @step_count, range.last)
-  })
+  // A visit is listed just if it was going on in one of the range's steps.
+  claim every visit in @visits[node] {
+    result.has(visit) == any step: Int {
+      range.first <= step <= range.last and covers(visit, step, @step_count)
+    }
+  }
+
+  // None is altered, made up, repeated or moved.
+  claim result == @visits[node].filter(visit => result.has(visit))
+
+  @visits[node].filter(visit => visit.shares_a_step(range, @step_count))
+}
+
+fn Visit.shares_a_step(self, range: StepRange, step_count: Int) -> Bool {
+  claim result == any step: Int {
+    range.first <= step <= range.last and covers(self, step, step_count)
+  }
+
+  earliest = max(@first_step, range.first)
+  last_step = @ending?.step else step_count
+  prove covers(self, earliest, step_count) == (earliest <= last_step)
+  earliest <= min(last_step, range.last)
+}
+
+spec fn covers(visit: Visit, step: Int, step_count: Int) -> Bool {
+  visit.first_step <= step
+    and if visit.ending is some(end) { step <= end.step } else { step <= step_count }
 }

@@ -2,6 +2,7 @@
 
 // Both ends are included.
 pub type StepRange { pub readonly first: Int, pub readonly last: Int }
+  claim 1 <= @first <= @last
 
 pub StepRange is Shown {
   fn text(self) -> Text {
@@ -25,6 +26,14 @@ pub data PastTheEnd { step_count: Int }
 
 // Ends the range no later than a timeline does.
 pub fn StepRange.fitted_to(self, step_count: Int) -> StepRange {
+  // It keeps just those of its steps that the timeline has, and is refused if that leaves none.
+  claim fails == (step_count < @first)
+  claim if succeeds {
+    every step: Int {
+      (result.first <= step <= result.last) == (@first <= step <= @last and step <= step_count)
+    }
+  }
+
   if @first > step_count { fail PastTheEnd { step_count } }
   StepRange { first: @first, last: min(@last, step_count) }
 }
