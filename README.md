@@ -8,7 +8,7 @@ Build it with `stet release -o out/fielder`. Then:
     out/fielder show examples/common.bt --tree 'return_ball(keeper)'
     out/fielder run examples/common.bt examples/cover.bt --timeline examples/drive.timeline
 
-`check` looks for mistakes, `show` prints a tree with its shared trees expanded, and `run` follows a timeline. `run --summary` prints only the summary. `show` and `run` use the one tree that has no parameters and that no other uses, unless `--tree` names another.
+`check` looks for mistakes, `show` prints a tree with its shared trees expanded, and `run` follows a timeline. `run --summary` prints only the summary, and `run --steps 3-5` only those steps and their summary. `show` and `run` use the one tree that has no parameters and that no other uses, unless `--tree` names another.
 
 The exit code is 1 for mistakes in a file, which are listed as `file:line:column: message`, and 2 for a wrong command line, a file that can't be read or output that can't be written.
 
@@ -167,6 +167,51 @@ The summary gives the steps in which each line ran, and how it ended. `!` marks 
 ! examples/cover.bt:7            when batter_short(bowler)            unvisited
 ```
 
+### Looking at a few steps
+
+`run --steps A-B` prints only steps A to B, both included, and `--steps A` prints only step A. The fielder still plays the whole timeline, so each step reads just as it does without the option. Here's the step in which the sweeper picks the ball up:
+
+    out/fielder run examples/common.bt examples/sweeper.bt --timeline examples/called_off.timeline --steps 6
+
+```
+Step 6: The keeper isn't back
+  Given: pick_up succeeds
+  Fielder: pick_up succeeded
+> examples/sweeper.bt:1   tree sweeper
+> examples/sweeper.bt:2     choice
+> examples/sweeper.bt:3       sequence
+  examples/sweeper.bt:4         only while not called_off            succeeded
+  examples/sweeper.bt:4           do chase
+  examples/sweeper.bt:4           do pick_up                         succeeded
+> examples/sweeper.bt:5         choice                               started
+> examples/sweeper.bt:6           within 2 steps                     started
+> examples/sweeper.bt:6             wait until gloves_ready(keeper)  started
+  examples/sweeper.bt:6             do throw(keeper)
+  examples/sweeper.bt:7           do throw(bowler)
+  examples/sweeper.bt:10      do walk_in
+
+Summary of step 6
+  examples/sweeper.bt:1   tree sweeper                               4-8 still running
+  examples/sweeper.bt:2     choice                                   4-8 still running
+  examples/sweeper.bt:3       sequence                               4-8 still running
+  examples/sweeper.bt:4         only while not called_off            4-6 succeeded
+  examples/sweeper.bt:4           do chase
+  examples/sweeper.bt:4           do pick_up                         5-6 succeeded
+  examples/sweeper.bt:5         choice                               6-8 still running
+  examples/sweeper.bt:6           within 2 steps                     6-8 timed out
+  examples/sweeper.bt:6             wait until gloves_ready(keeper)  6-8 canceled
+! examples/sweeper.bt:6             do throw(keeper)                 unvisited
+  examples/sweeper.bt:7           do throw(bowler)
+  examples/sweeper.bt:10      do walk_in
+Unvisited: 1 of 12 lines
+```
+
+- Each row of the summary lists only the runs that share a step with the range. They're listed whole, even if they began before it or ended after it.
+- A line that ran only outside the range, like `do chase` here, has nothing beside it. `!`, `unvisited` and the count on the last line are still for lines that never ran in the whole timeline.
+- With `--summary` as well, only that summary is printed.
+- If B is past the timeline's last step, the range ends at that step, and the heading says so.
+- A and B are in digits, with A at least 1 and B at least A. Anything else is a wrong command line, and so is an A that's past the last step.
+
 ## What's proved, and what's tested
 
 The proofs begin with files that have been parsed, and end before anything is printed. They're about the calls that return.
@@ -202,6 +247,8 @@ The proofs begin with files that have been parsed, and end before anything is pr
 **The record behind the summary** (src/history.stet)
 
 - It has each line's starts and endings, with their steps, and no others. A line is unvisited exactly when no step started it.
+- The runs that are picked from it for a range of steps are just those that share a step with the range, unaltered and in order.
+- Fitting a range to a timeline keeps just those of its steps that the timeline has, and is refused just if that leaves none (src/step_range.stet).
 
 **Only tested**
 
@@ -209,7 +256,8 @@ The proofs begin with files that have been parsed, and end before anything is pr
 - That a tree that uses itself is refused. Expanding relies on that to come to an end.
 - That files with no mistake are accepted, even with a tree of exactly 1,000,000 lines, which trees are reported as too large, the rules that a kind's values differ and that no parameter is named like one, and each message's words and place.
 - Which tree is followed without `--tree`, handing each step from the timeline to the fielder and the record, and all the printed text.
+- Reading the numbers in `--steps`, which steps are then printed, that they read as they do without it, and that the summary prints the runs that were picked.
 
-Besides examples, all that `show` and `run` print is compared with a separate, plain behavior tree (src/model.tests), on random trees, conditions, arguments, layouts and timelines. One wrong name or argument is planted at random places in those files, and has to be reported there and nowhere else. An added `use` has to be refused just if it makes a cycle. The command is also run on damaged and very large input, in little memory, and with its output lost.
+Besides examples, all that `show` and `run` print is compared with a separate, plain behavior tree (src/model.tests), on random trees, conditions, arguments, layouts, timelines and ranges of steps. One wrong name or argument is planted at random places in those files, and has to be reported there and nowhere else. An added `use` has to be refused just if it makes a cycle. The command is also run on damaged and very large input, in little memory, and with its output lost.
 
 That no block ends twice or without starting is checked at run time.

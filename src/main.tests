@@ -919,14 +919,15 @@ test "check refuses a `within` of no steps" with scenarios {
   })
 }
 
-test "the README's example of giving up runs as shown" with scenarios {
+test "the README's examples of giving up and of --steps run as shown" with scenarios {
   files = [
     ("examples/common.bt", common),
     ("examples/sweeper.bt", sweeper),
     ("examples/called_off.timeline", called_off),
   ]
+  option = each("--summary", "--steps 6")
   command =
-    "run examples/common.bt examples/sweeper.bt --timeline examples/called_off.timeline --summary"
+    "run examples/common.bt examples/sweeper.bt --timeline examples/called_off.timeline {option}"
   scenarios.run(main, autostart: false, files: files, () => {
     result = run_command(command)
     expect (result.exit_code, result.stderr) == (0, "")
