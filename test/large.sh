@@ -101,3 +101,12 @@ echo 'fact on  action miss' >> hurried.bt
 write_timeline 131073
 "$PROGRAM" run hurried.bt -t timeline --summary | grep -c 'timed out$' > out
 expect_last_line 131072
+
+# A few steps from the middle of a long timeline, in which a line runs 500,000 times.
+echo 'action go  tree t { do go }' > busy.bt
+write_timeline 1000000
+"$PROGRAM" run busy.bt -t timeline --steps 500000-500001 > printed
+grep -c '^Step ' printed > out
+expect_last_line 2
+grep 'do go' printed > out
+expect_last_line '  busy.bt:1    do go  499999-500000 succeeded, 500001-500002 succeeded'
