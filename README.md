@@ -214,50 +214,61 @@ Unvisited: 1 of 12 lines
 
 ## What's proved, and what's tested
 
-The proofs begin with files that have been parsed, and end before anything is printed. They're about the calls that return.
+The proofs cover checking names and arguments, expanding shared trees, taking a step, and the record behind the summary. Reading the files and the command line, passing each part's answer to the next, and printing are only tested. The proofs don't rule out a crash, such as from running out of memory.
 
 **Checking** (src/library.stet)
 
-- Tree files are refused if any statement or parameter has an unknown name, a name of the wrong sort, or arguments of the wrong number or kind, if a kind, fact, action or tree is declared twice, or if one has two parameters of the same name.
-- The tree to follow is a declared one, with the right arguments. A wrong `--tree` is refused, and no other tree is put in its place.
-- Once all the kinds are known, the check of one name and its arguments passes if they're right, and only then. Timelines use the same check, but that they use it on every entry is only tested.
+- Tree files are refused if they have an unknown name, a name of the wrong sort (such as a fact after `do`), or arguments of the wrong number or kind.
+- They're also refused if a kind, fact, action or tree is declared twice, or has two parameters of the same name.
+- In files that are accepted, no tree expands to more than 1,000,000 lines (src/sizes.stet).
+- The tree to follow is a declared one, with the right number and kinds of arguments. That it's the one you meant is only tested.
+- The check of a single name and its arguments passes if they're right, and only then, as long as every kind in the files is declared. That each entry of a timeline goes through this check is only tested.
 
 **Expanding** (src/expand.stet, src/tree.stet)
 
-- Each use of a shared tree gets its own copy of the whole body, in order, inside that use. The copy's actions and conditions have that use's arguments, by position, and no other's. A fielder's progress is the one line that it's on, the lines that are held back and the step in which each `within` line last started, so each use has its own.
-- In files that are accepted, no tree expands to more than 1,000,000 lines. Each has exactly as many as were counted when it was checked (src/sizes.stet).
-- A timeline spells a fact or an action just as an expanded tree does (src/arguments.stet).
+- Each use of a shared tree gets its own copy of the whole body, in order. Progress is kept by the copy's lines, so each use has its own.
+- The copy's actions and conditions get that use's arguments, by position, and no other use's.
+- A fact or an action in a timeline is spelled just as it is in an expanded tree, so that the two match (src/arguments.stet).
 
 **Taking a step,** for every expanded tree and all facts and outcomes (src/engine.stet)
 
-- Facts start false, and last until a step changes them. An outcome only counts in its own step. Each step goes on from where the last one stopped.
+- Facts start false, and last until a step changes them. An outcome only counts in its own step.
 - `not`, `and` and `or` have their usual meanings (src/conditions.stet).
-- An idle tree starts from its top, and a tree starts at no other time. A step only stops at an action, at a wait whose condition is false, or at the end of the tree, and it never loops forever.
-- A `when` or an `only while` starts only if its condition holds, and is passed over only if it doesn't. A wait succeeds as soon as its condition holds, and never fails.
+- Each step goes on from where the last one stopped. The tree starts from its top if nothing was running, and at no other time.
+- A step never loops forever. It only stops at an action, at a wait whose condition is false, or at the end of the tree.
+- A `when` or an `only while` starts only if its condition holds, and is passed over only if it doesn't.
+- A wait succeeds as soon as its condition holds, and never fails.
 - A running action ends with the outcome that the timeline gives it, and no action succeeds or fails otherwise.
-- If a higher branch of an interruptible choice has a condition that holds and isn't held back, the highest such branch is the first thing to start in that step, unless its choice is inside a block that's due. Just the blocks between that choice and what was running are interrupted, once each.
-- Unless a choice around it switches, the outermost block that's due ends in that step, and nothing inside it is tried. Each block from the inside out ends as its child did, until that child was stopped or the block would go on to another. From there on they're interrupted, and the due block gives up or times out. No other block gives up.
-- Nothing but a switch or a block that gives up cancels or interrupts anything.
-- No step ends inside an `only while` whose condition is false, or inside a `within` whose time is up. Each `within` line counts the steps from its own latest start.
-- The action or wait that's stopped, by a switch or by a due block or by both, is canceled exactly once, before anything starts, unless it finished in that step. None ends twice, or is dropped without ending.
-- A branch above the running one is held back just if it has failed and its condition hasn't been false since. Wherever a step leaves the fielder, the same facts won't make a choice switch in the next.
-- Unless there's a switch or a block is due, the fielder stays on an unfinished action or wait. Without a switch, it never goes back to an earlier line until the tree has ended. A sequence's child starts only at the sequence's start or on the success of the child before it. A sequence succeeds only after its last child, and fails only when a child does. The same goes for an `only while` or a `within` that doesn't give up, and one that does counts as a child that failed.
-- Apart from such a switch, a choice tries a branch only at its own start or on the failure of the branch before it. It succeeds only when a branch does, and fails only after its last one.
+- Unless a choice switches or a block is due, the fielder stays on an unfinished action or wait. Only a switch takes it back to an earlier line before the tree has ended.
+- A sequence runs its children in order, each after the one before has succeeded. It succeeds only after its last child, and fails only when a child does. So does an `only while` or a `within` that doesn't give up.
+- Apart from a switch, a choice tries its branches in order, each after the one before has failed. It succeeds only when a branch does, and fails only after its last one.
+
+**Switching and giving up** (src/engine.stet)
+
+- An interruptible choice switches to the highest branch above the running one whose condition holds and that isn't held back, unless the choice is in a block that's due. If nested choices could both switch, the outer one does.
+- That branch is the first thing to start in the step. Just the blocks between the choice and what was running are interrupted, once each.
+- A branch above the running one is held back if it has failed and its condition hasn't been false since, and only then. So unless a fact changes, no choice switches in the next step.
+- The outermost block that's due ends in that step, as "Giving up" describes, unless a choice around it switches. Nothing inside it is tried, and no other block gives up. Giving up counts as a failure.
+- No step ends inside an `only while` whose condition is false, or inside a `within` whose time is up. Each `within` counts the steps from its own latest start.
+- Nothing is canceled or interrupted, except by a switch or a block that's due.
+- Then the running action or wait is canceled exactly once, before anything starts, unless it finished in that step.
+- No action or wait ends twice, or is dropped without ending. That no block ends twice, or without starting, is checked at run time.
 
 **The record behind the summary** (src/history.stet)
 
 - It has each line's starts and endings, with their steps, and no others. A line is unvisited exactly when no step started it.
-- The runs that are picked from it for a range of steps are just those that share a step with the range, unaltered and in order.
-- Fitting a range to a timeline keeps just those of its steps that the timeline has, and is refused just if that leaves none (src/step_range.stet).
+- For a range of steps, it gives every run that shares a step with the range, and no other, unaltered and in order.
+- A range that goes past the timeline's last step is cut there. It's refused if it begins past that step, and only then (src/step_range.stet).
 
 **Only tested**
 
-- Parsing, including how a condition is grouped, the number in a `within` and where a statement may stand, and gathering the declarations of all the files.
+- Reading tree files and timelines, including how a condition is grouped, the number in a `within`, where a statement may stand, and gathering the declarations of all the files.
+- Reading `--tree`, so that a wrong one is refused and no other tree is followed in its place, and which tree is followed without it.
 - That a tree that uses itself is refused. Expanding relies on that to come to an end.
-- That files with no mistake are accepted, even with a tree of exactly 1,000,000 lines, which trees are reported as too large, the rules that a kind's values differ and that no parameter is named like one, and each message's words and place.
-- Which tree is followed without `--tree`, handing each step from the timeline to the fielder and the record, and all the printed text.
-- Reading the numbers in `--steps`, which steps are then printed, that they read as they do without it, and that the summary prints the runs that were picked.
+- That a kind's values differ, and that no parameter is named like a value.
+- That files with no mistake are accepted, even with a tree of exactly 1,000,000 lines, and which trees are reported as too large.
+- Handing each step from the timeline to the fielder, and what happened in it to the record.
+- Reading the numbers in `--steps`, which steps are then printed, that they read as they do without it, and that the summary prints the runs that the record gave for that range.
+- All the printed text, including the `>` and `!` marks, and each message's words and place.
 
-Besides examples, all that `show` and `run` print is compared with a separate, plain behavior tree (src/model.tests), on random trees, conditions, arguments, layouts, timelines and ranges of steps. One wrong name or argument is planted at random places in those files, and has to be reported there and nowhere else. An added `use` has to be refused just if it makes a cycle. The command is also run on damaged and very large input, in little memory, and with its output lost.
-
-That no block ends twice or without starting is checked at run time.
+Besides examples, the tests compare all that `show` and `run` print with a separate, plain model (src/model.tests), on random trees, conditions, arguments, layouts, timelines and ranges of steps. They plant one wrong name or argument in those files, which has to be reported there and nowhere else. They also add a `use`, which has to be refused if it makes a cycle, and only then. The command is also run on damaged and very large input, in little memory, and with its output lost.
