@@ -1,8 +1,5 @@
 # Notes
 
-## Open question
-- With `--steps`, should a line that ran only outside the range be marked `unvisited`? The ticket narrows the summary, but neither its words nor its cases cover such a line, and rule 6 forbids the mark. So its row has no mark and no runs, and `Unvisited:` counts over the whole timeline. Marking it would need a change to rule 6.
-
 ## Rules that always hold
 1. An interruptible choice switches to a higher branch in the first step in which that branch's condition holds, unless the branch has failed and its condition hasn't been false since. Then it never does. Nor does it switch inside an `only while` or a `within` that's due. Nothing interrupts a fielder but a switch, or a block that gives up.
 2. An action that's stopped, by a switch or by giving up or both at once, is canceled exactly once. No action ends twice, or is dropped without ending.
