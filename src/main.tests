@@ -984,6 +984,33 @@ test "mistakes in files come after a malformed --steps, and before one past the 
   })
 }
 
+// No file exists here, so trying to read one would give another message.
+test "an option with a value can't be repeated, in any spelling" with scenarios {
+  cases: List<(Str, Str, List<Str>)> = [
+    ("run f.bt", "--timeline", ["-t a", "-ta", "--timeline b", "--timeline=b"]),
+    ("run f.bt -t a", "--steps", ["--steps 2", "--steps=3", "--steps x"]),
+    ("run f.bt -t a", "--tree", ["--tree nope", "--tree=t"]),
+    ("show f.bt", "--tree", ["--tree t", "--tree="]),
+  ]
+  scenarios.run(main, autostart: false, () => {
+    for (command, option, spellings) in cases {
+      for first in spellings {
+        for second in spellings {
+          expect run_command("{command} {first} {second}")
+            == usage_error("{option} was given twice (see --help)")
+        }
+      }
+    }
+  })
+}
+
+test "--summary has no value to lose, so it can be repeated" with scenarios {
+  with_mid_on(() => {
+    expect run_command("run f.bt -t t --summary --summary")
+      == CommandResult { stdout: run_command("run f.bt -t t --summary").stdout }
+  })
+}
+
 const close_catcher = `
   fact catch_on
   fact called_off
