@@ -11,6 +11,7 @@
 8. No step ends inside an `only while` whose condition is false, or inside a `within` whose time is up. Neither gives up unless it's due.
 9. A step that's printed reads exactly as it does without `--steps`.
 10. With `--steps`, the summary lists every run that shares a step with the range, and no other, with the same steps and ending as without it.
+11. No value that's given to an option is dropped: it's used, or the command is refused.
 
 ## Other rules
 - When the whole tree ends, it starts again from its top in the next step.

@@ -8,7 +8,7 @@ Build it with `stet release -o out/fielder`. Then:
     out/fielder show examples/common.bt --tree 'return_ball(keeper)'
     out/fielder run examples/common.bt examples/cover.bt --timeline examples/drive.timeline
 
-`check` looks for mistakes, `show` prints a tree with its shared trees expanded, and `run` follows a timeline. `run --summary` prints only the summary, and `run --steps 3-5` only those steps and their summary. `show` and `run` use the one tree that has no parameters and that no other uses, unless `--tree` names another.
+`check` looks for mistakes, `show` prints a tree with its shared trees expanded, and `run` follows a timeline. `run --summary` prints only the summary, and `run --steps 3-5` only those steps and their summary. `show` and `run` use the one tree that has no parameters and that no other uses, unless `--tree` names another. Giving `--timeline` (or `-t`), `--tree` or `--steps` more than once is a wrong command line, even with the same value.
 
 The exit code is 1 for mistakes in a file, which are listed as `file:line:column: message`, and 2 for a wrong command line, a file that can't be read or output that can't be written.
 
