@@ -1351,20 +1351,53 @@ test "all that's printed for random trees and timelines matches a plain model" (
   })
 }
 
+// It begins within the timeline, and may end after it.
+fn drawn_range(project: Project, start: u8, length: u8) -> (Int, Int) {
+  step_count = project.scenario.steps.size
+  first = 1 + Int(start) % step_count
+  (first, first + Int(length) % step_count)
+}
+
 test "all that's printed for a random range of steps matches the plain model" (
   seed: u64,
   start: u8,
   length: u8,
 ) with scenarios {
   project = written.project(seed)
-  step_count = project.scenario.steps.size
-  first = 1 + Int(start) % step_count
-  last = first + Int(length) % step_count
+  (first, last) = drawn_range(project, start, length)
   printed = model.printed(project.scenario, (first, last))
   with_project(project, () => {
     command = "run {project.arguments} -t t --steps {first}-{last}"
     expect run_command(command) == CommandResult { stdout: printed.run }
     expect run_command("{command} --summary") == CommandResult { stdout: printed.summary }
+  })
+}
+
+// Adds up the ignored outcomes that the steps list, and those that the summary counts.
+fn ignored_count(printed: Str) -> Int {
+  printed.lines().sum(line => {
+    if line.strip_prefix("  Ignored, as it wasn't running: ") is some(listed) {
+      return listed.count(" succeeds") + listed.count(" fails")
+    }
+
+    counted = line.strip_prefix("  Ignored in steps not shown: ") else return 0
+    counted.cut(' ').0.replace(",", "").to_int() else panic("there's no count in {line}")
+  })
+}
+
+test "whichever steps are printed, each ignored outcome is listed or counted, and never both" (
+  seed: u64,
+  start: u8,
+  length: u8,
+) with scenarios {
+  project = written.project(seed)
+  (first, last) = drawn_range(project, start, length)
+  with_project(project, () => {
+    command = "run {project.arguments} -t t"
+    total = ignored_count(run_command(command).stdout)
+    for options in ["--summary", "--steps {first}-{last}", "--summary --steps {first}-{last}"] {
+      expect ignored_count(run_command("{command} {options}").stdout) == total
+    }
   })
 }
 

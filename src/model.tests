@@ -254,14 +254,19 @@ fn Part.annotated(self, annotate: fn(Part) -> (Char, List<Text>)) -> Text {
   text
 }
 
+// An outcome that a step gave to an action that wasn't running.
+type Stray { step: Int, outcome: Text }
+
 // All that `show`, `run` and `run --summary` print.
 pub data Printed { show: Text, run: Text, summary: Text }
 
 // `asked` is the two numbers of `--steps`.
 pub fn printed(scenario: Scenario, asked: (Int, Int)? = none) -> Printed {
   var root = root_of(scenario), scene = Scene {}, steps = "", shown = List<Int>()
+  var strays = List<Stray>()
   for step in scenario.steps {
-    text = take_step(edit root, edit scene, step)
+    (text, ignored) = take_step(edit root, edit scene, step)
+    strays += ignored.map(outcome => Stray { step: scene.step, outcome })
     if asked is some((from, to)) and not (from <= scene.step <= to) { continue }
     steps += text
     shown.push(scene.step)
@@ -273,12 +278,23 @@ pub fn printed(scenario: Scenario, asked: (Int, Int)? = none) -> Printed {
     else => "steps {shown[0]}-{shown[shown.size - 1]}"
   }
 
-  summary = "Summary of {extent}\n" + summarize(root, scene.step, shown)
-  show = root.placed_rows().map(row => "{row.text}\n").join("")
-  Printed { show, run: steps + summary, summary }
+  heading = "Summary of {extent}\n"
+  body = summarize(root, scene.step, shown)
+  Printed {
+    show: root.placed_rows().map(row => "{row.text}\n").join(""),
+    run: steps + heading + line_for(strays.filter(stray => not shown.has(stray.step))) + body,
+    summary: heading + line_for(strays) + body,
+  }
 }
 
-fn take_step(edit root: Part, edit scene: Scene, step: Step) -> Text {
+fn line_for(strays: [Stray]) -> Text {
+  first = strays.first() else return ""
+  count = strays.size.with_noun("outcome", "outcomes")
+  "  Ignored in steps not shown: {count}, first in step {first.step}: {first.outcome}\n"
+}
+
+// Returns the step's text, and the outcomes that it ignored.
+fn take_step(edit root: Part, edit scene: Scene, step: Step) -> (Text, List<Text>) {
   scene = Scene { step: scene.step + 1, true_facts: scene.true_facts }
   root.clear_notes()
   active = root.rows().map(row => row.part).filter(part => part.is_active)
@@ -314,7 +330,7 @@ fn take_step(edit root: Part, edit scene: Scene, step: Step) -> Text {
     if not items.is_empty() { text += "  {label}: {items.join(", ")}\n" }
   }
 
-  text + root.annotated(part => part.annotation_in_step()) + "\n"
+  (text + root.annotated(part => part.annotation_in_step()) + "\n", ignored)
 }
 
 fn Part.annotation_in_step(self) -> (Char, List<Text>) {
