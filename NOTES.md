@@ -12,6 +12,7 @@
 9. A step that's printed reads exactly as it does without `--steps`.
 10. With `--steps`, the summary lists every run that shares a step with the range, and no other, with the same steps and ending as without it.
 11. No value that's given to an option is dropped: it's used, or the command is refused.
+12. Every ignored outcome is either listed in a printed step or counted in the summary, and never both.
 
 ## Other rules
 - When the whole tree ends, it starts again from its top in the next step.
@@ -19,7 +20,7 @@
 - A running `when` carries on when its own condition stops holding.
 - An interrupted branch loses its progress, and starts from its top the next time.
 - If nested interruptible choices could both switch in one step, the outer one does.
-- An outcome for an action that wasn't already running is listed as ignored in its step, and isn't kept for later. It isn't a mistake, so one timeline can serve several trees.
+- An outcome for an action that wasn't already running is ignored, and isn't kept for later. It isn't a mistake, so one timeline can serve several trees.
 - A kind that doesn't exist is reported where a parameter names it, and not at the calls that use that parameter.
 - A step can't give the same fact or action twice, and a timeline needs at least one step.
 - An action that's running when the timeline ends is shown as still running, and isn't canceled.

@@ -167,6 +167,13 @@ The summary gives the steps in which each line ran, and how it ended. `!` marks 
 ! examples/cover.bt:7            when batter_short(bowler)            unvisited
 ```
 
+An outcome for an action that wasn't running is ignored, and its step lists it under `Ignored, as it wasn't running`. If `--summary` or `--steps` leaves out any such steps, a line directly under the summary's heading counts their ignored outcomes, and names the first. The exit code is still 0.
+
+```
+Summary of 3 steps
+  Ignored in steps not shown: 1 outcome, first in step 2: throw(bowler) succeeds
+```
+
 ### Looking at a few steps
 
 `run --steps A-B` prints only steps A to B, both included, and `--steps A` prints only step A. The fielder still plays the whole timeline, so each step reads just as it does without the option. Here's the step in which the sweeper picks the ball up:
@@ -239,6 +246,7 @@ The proofs cover checking names and arguments, expanding shared trees, taking a 
 - A `when` or an `only while` starts only if its condition holds, and is passed over only if it doesn't.
 - A wait succeeds as soon as its condition holds, and never fails.
 - A running action ends with the outcome that the timeline gives it, and no action succeeds or fails otherwise.
+- An outcome is ignored if its action wasn't running when the step began, and only then.
 - Unless a choice switches or a block is due, the fielder stays on an unfinished action or wait. Only a switch takes it back to an earlier line before the tree has ended.
 - A sequence runs its children in order, each after the one before has succeeded. It succeeds only after its last child, and fails only when a child does. So does an `only while` or a `within` that doesn't give up.
 - Apart from a switch, a choice tries its branches in order, each after the one before has failed. It succeeds only when a branch does, and fails only after its last one.
@@ -254,11 +262,12 @@ The proofs cover checking names and arguments, expanding shared trees, taking a 
 - Then the running action or wait is canceled exactly once, before anything starts, unless it finished in that step.
 - No action or wait ends twice, or is dropped without ending. That no block ends twice, or without starting, is checked at run time.
 
-**The record behind the summary** (src/history.stet)
+**The record behind the summary** (src/history.stet, src/ignored.stet)
 
 - It has each line's starts and endings, with their steps, and no others. A line is unvisited exactly when no step started it.
 - For a range of steps, it gives every run that shares a step with the range, and no other, unaltered and in order.
 - A range that goes past the timeline's last step is cut there. It's refused if it begins past that step, and only then (src/step_range.stet).
+- Adding a step to the count of ignored outcomes adds each one that it ignored, once, and nothing else. The first to be added is the one that's kept. Which steps are added is only tested.
 
 **Only tested**
 
@@ -269,6 +278,7 @@ The proofs cover checking names and arguments, expanding shared trees, taking a 
 - That files with no mistake are accepted, even with a tree of exactly 1,000,000 lines, and which trees are reported as too large.
 - Handing each step from the timeline to the fielder, and what happened in it to the record.
 - Reading the numbers in `--steps`, which steps are then printed, that they read as they do without it, and that the summary prints the runs that the record gave for that range.
+- That each ignored outcome is either listed in a printed step or counted in the summary, and never both.
 - All the printed text, including the `>` and `!` marks, and each message's words and place.
 
 Besides examples, the tests compare all that `show` and `run` print with a separate, plain model (src/model.tests), on random trees, conditions, arguments, layouts, timelines and ranges of steps. They plant one wrong name or argument in those files, which has to be reported there and nowhere else. They also add a `use`, which has to be refused if it makes a cycle, and only then. The command is also run on damaged and very large input, in little memory, and with its output lost.

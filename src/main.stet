@@ -5,6 +5,7 @@ import printf
 import ./engine { Fielder }
 import ./expand
 import ./history { History }
+import ./ignored { Tally }
 import ./library { Library, NoRoot }
 import ./report { Listing }
 import ./source { Refusal, Source }
@@ -67,18 +68,22 @@ fn run(files: [cli.File], options: Run) {
   range = options.steps?.fitted_to(steps.size)
   tree = expand.expand(loaded, root)
   listing = Listing.of(tree)
-  var fielder = Fielder.new(), history = History.new(tree.nodes.size)
+  var fielder = Fielder.new(), history = History.new(tree.nodes.size), not_shown = Tally.new()
   io.with_stdout(print => {
     for at, step in steps {
       events = fielder.take_step(tree, step)
       history.record(events)
-      if options.summary or (range is some(wanted) and not wanted.has(at + 1)) { continue }
+      if options.summary or (range is some(wanted) and not wanted.has(at + 1)) {
+        not_shown.add_step(tree, at + 1, step, events)
+        continue
+      }
+
       print(report.step_heading(tree, at + 1, step, events))
       listing.print_step(tree, events, fielder, print)
       print("\n")
     }
 
-    listing.print_summary(history, range, print)
+    listing.print_summary(history, range, not_shown, print)
   })
 }
 

@@ -2,6 +2,7 @@
 import printf
 import ./engine { Change, Event, Fielder }
 import ./history { History, Visit }
+import ./ignored { Tally }
 import ./step_range { StepRange }
 import ./timeline { Outcome, Step }
 import ./tree { Tree }
@@ -56,16 +57,15 @@ fn describe_outcome(action: Str, outcome: Outcome) -> Text {
 
 // Says what the timeline gave in a step, and what became of the fielder's actions, in order.
 pub fn step_heading(tree: Tree, number: Int, step: Step, events: [Event]) -> Text {
-  var done = List<Text>(), finished = Set<Text>()
+  var done = List<Text>()
   for event in events {
     :action(action) = tree.nodes[event.node].line.role else continue
     done.push("{action} {describe_change(event.change)}")
-    if event.change is :succeeded | :failed { finished.add(action) }
   }
 
   var given = step.facts.map((fact, is_true) => "{fact} is {is_true}"), ignored = List<Text>()
   for action, outcome in step.outcomes {
-    edit list = if finished.has(action) { given } else { ignored }
+    edit list = if engine.was_ignored(tree, events, action) { ignored } else { given }
     list.push(describe_outcome(action, outcome))
   }
 
@@ -109,9 +109,16 @@ pub fn Listing.print_summary<E>(
   self,
   history: History,
   range: StepRange?,
+  not_shown: Tally,
   print: fn([u8]) fails E,
 ) {
   print("Summary of {describe_extent(range, history.step_count)}\n")
+  if not_shown.first is some(first) {
+    count = not_shown.count.with_noun("outcome", "outcomes")
+    outcome = describe_outcome(first.action, first.outcome)
+    print("  Ignored in steps not shown: {count}, first in step {first.step}: {outcome}\n")
+  }
+
   var unvisited = 0
   for at, visits in history.visits {
     if history.is_unvisited(at) {
