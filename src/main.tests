@@ -183,6 +183,17 @@ test "a step's title can't control the terminal" with scenarios {
   })
 }
 
+test "a `#` directly after a title is refused, and doesn't hide the rest of its line"
+    with scenarios {
+  (title, column) = each((`"Ball "#2" is hit"`, 13), (`"Ball \"#2\" is hit"`, 14))
+  message = "a title can't hold a quote, and a comment needs a space before it here"
+  with_examples(() => {
+    write_file("t", "step {title} ball_coming is true\n")
+    expect run_command("run common.bt cover.bt -t t")
+      == CommandResult { exit_code: 1, stderr: "t:1:{column}: {message}\n" }
+  })
+}
+
 test "a comment ends with its line, even where lines end with just a CR" with scenarios {
   with_examples(() => {
     write_file("bad.bt", "# First slip\rtree slip \{\r  do sledge\r}")
