@@ -28,6 +28,33 @@ test "each step holds what's written under it" {
   ]
 }
 
+// Every text of at most `length` of the characters that could matter in a title.
+fn titles_up_to(length: Int) -> List<Text> {
+  if length == 0 { return [""] }
+  var titles: List<Text> = [""]
+  for rest in titles_up_to(length - 1) {
+    for first in "é\"#\\ \t".chars { titles.push("{first}{rest}") }
+  }
+
+  titles
+}
+
+test "whatever a title holds, only a comment that's set apart from it can hide an entry" {
+  for title in titles_up_to(5) {
+    line = "step \"{title}\" catch_on is true"
+    match title.cut('"') {
+      (_, none) =>
+        expect parsed(line) == [Step { title, facts: Map.of_pairs([("catch_on", true)]) }]
+      (inside, some(rest)) if rest != rest.trim_start() and rest.trim_start().starts_with("#") =>
+        expect parsed(line) == [Step { title: inside }]
+      (inside, some(rest)) => {
+        column = 1 + "step \"{inside}\"".char_count() + rest.size - rest.trim_start().size
+        expect mistakes_in(line) is [mistake] and mistake.starts_with("t:1:{column}: ")
+      }
+    }
+  }
+}
+
 test "names and arguments are checked as they are in a tree" {
   expect mistakes_in("step\nchase is true\ncatch_on fails\nthrow(umpire) fails\nready is true") == [
     "t:2:1: `chase` is an action, not a fact",
