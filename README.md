@@ -139,6 +139,8 @@ step
   catch_on is true              # or false
 ```
 
+A title is on one line, and ends at its second quote. There are no escapes, so it can't hold a quote. A `#` inside a title is text, and a `#` directly after its closing quote is a mistake: a comment needs a space before it there. Any other `#` begins a comment.
+
 Every fact starts false, and keeps its value until a step changes it. In each step, the facts and outcomes arrive together, and then the fielder goes as far as it can.
 
 ## Reading the output

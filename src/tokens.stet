@@ -127,13 +127,21 @@ pub fn Tokens.number(edit self, low: Int, high: Int) -> Int {
   fail Problem { place, message: "expected {wanted}, but found `{written}`" }
 }
 
-// Reads text between double quotes on one line, if a quote comes next.
+// Reads a title between double quotes on one line, if a quote comes next.
 pub fn Tokens.quoted(edit self) -> Text? {
   place = @place()
   if not @eat("\"") { return none }
   text: Text = @scanner.eat_until_one_of(quote_or_line_end)
   if not @scanner.eat("\"") {
     fail Problem { place, message: "this quote isn't closed on its line" }
+  }
+
+  // In `"Ball "#2" is hit"`, taking the `#` for a comment would hide the rest of the line.
+  if @scanner.peek_byte() == '#' {
+    fail Problem {
+      place: Place { ..place, column: place.column + text.char_count() + 2 },
+      message: "a title can't hold a quote, and a comment needs a space before it here",
+    }
   }
 
   text

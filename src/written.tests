@@ -75,6 +75,7 @@ fn tree_option(scenario: Scenario) -> Text {
 
 fn Page.gap(edit self) {
   gap = gaps[@rng.below(gaps.size)]
+  if @text.ends_with("\"") and gap.starts_with("#") { @text += " " }  // It can't touch a title.
   @text += gap.replace("\n", line_ends[@rng.below(line_ends.size)])
   if gap.cut_last('\n').1 is some(indent) { @line_start = @text.size - indent.size }
   @line += gap.count("\n")
