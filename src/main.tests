@@ -39,6 +39,17 @@ test "check lists every mistake, and exits with 1" with scenarios {
   })
 }
 
+test "the message for a wrong value doesn't list all of a large kind" with scenarios {
+  values = List.filled_by(51, at => "v{at}")
+  scenarios.run(main, autostart: false, () => {
+    write_file("f.bt", "kind K = {values.join(" | ")}\naction go(k: K)\ntree t \{ do go(z) }\n")
+    expect run_command("check f.bt") == CommandResult {
+      exit_code: 1,
+      stderr: "f.bt:3:16: `z` isn't a value of K, which has {values[..50].join(", ")} and 1 more\n",
+    }
+  })
+}
+
 test "a wrong command line or an unreadable file exits with 2" with scenarios {
   with_examples(() => {
     expect run_command("check x")
