@@ -23,6 +23,17 @@ test "a wrong argument is refused" {
     == ["a.bt:1:28: `p` is of kind Pace, but End is needed here"]
 }
 
+test "whatever a kind's size, a wrong value's message lists its first 50 values, and counts the rest" {
+  for size in List.filled_by(120, at => at + 1) + [1049, 1050, 10_000] {
+    values = List.filled_by(size, at => "v{size - at}")
+    calls = (values + ["keeper"]).map(value => "do go({value})").join("\n")
+    var listed = values.first_items(50).join(", ")
+    if size > 50 { listed += " and {(size - 50).with_commas()} more" }
+    expect mistakes_in("kind K = {values.join(" | ")}  action go(k: K)  tree t \{\n{calls} }")
+      == ["a.bt:{size + 2}:7: `keeper` isn't a value of K, which has {listed}"]
+  }
+}
+
 test "a tree can't see its user's parameters" {
   expect mistakes_in(`tree a(to: End) { use b } tree b { do throw(to) }`)
     == ["a.bt:1:45: `to` isn't a value of End, which has keeper, bowler"]
