@@ -34,7 +34,7 @@ tree slip {
 }
 ```
 
-All the files on the command line share their names, in any order. Line breaks and indentation don't matter.
+All the files on the command line share their names, in any order. Line breaks and indentation don't matter. The message for a wrong value lists the first 50 values of the kind that's needed, and counts any others.
 
 | Statement | What it does |
 |-|-|
@@ -277,6 +277,7 @@ The proofs cover checking names and arguments, expanding shared trees, taking a 
 - Reading `--tree`, so that a wrong one is refused and no other tree is followed in its place, and which tree is followed without it.
 - That a tree that uses itself is refused. Expanding relies on that to come to an end.
 - That a kind's values differ, and that no parameter is named like a value.
+- That checking an argument stays quick, even in a kind of 100,000 values.
 - That files with no mistake are accepted, even with a tree of exactly 1,000,000 lines, and which trees are reported as too large.
 - Handing each step from the timeline to the fielder, and what happened in it to the record.
 - Reading the numbers in `--steps`, which steps are then printed, that they read as they do without it, and that the summary prints the runs that the record gave for that range.

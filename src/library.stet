@@ -96,7 +96,7 @@ fn checked(declarations: [Declaration]) -> Library {
 fn Library.declare(edit self, declaration: Declaration) {
   if @declarations.has(declaration.name.text) { return }  // `repeated` reports it.
   @declarations[declaration.name.text] = declaration
-  if declaration.meaning is :kind(values) { @values.extend(values.map(value => value.text)) }
+  if declaration.meaning is :kind(values) { @values.extend(values.names.map(value => value.text)) }
 }
 
 fn repeated(names: [Name]) -> List<Problem> {
@@ -130,7 +130,7 @@ fn Library.check_declaration(self, declaration: Declaration) -> List<Problem> {
   }
 
   match declaration.meaning {
-    :kind(values) => problems += repeated(values)
+    :kind(values) => problems += repeated(values.names)
     :fact | :action => {}
     :tree(body) =>
       problems += body.flat_map(statement => @check_statement(statement, declaration.parameters))
@@ -206,10 +206,8 @@ fn Library.check_argument(self, argument: Name, kind: Str, in_scope: [Parameter]
     return argument.problem("is of kind {passed_on.kind.text}, but {kind} is needed here")
   }
 
-  if values.any(value => value.text == argument.text) { return none }
-  argument.problem(
-    "isn't a value of {kind}, which has {values.map(value => value.text).join(", ")}"
-  )
+  if values.has(argument.text) { return none }
+  argument.problem("isn't a value of {kind}, which has {values.describe()}")
 }
 
 fn Library.cycle_problem(self, names: [Text]) -> Problem {

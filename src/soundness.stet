@@ -37,7 +37,7 @@ spec fn is_of_kind(all: Declarations, argument: Text, kind: Text, in_scope: [Par
 
   all.get(kind) is some(declaration)
     and declaration.meaning is :kind(values)
-    and any value in values { value.text == argument }
+    and any value in values.names { value.text == argument }
 }
 
 // The name is declared as what's wanted, and has one argument of the right kind for each parameter.

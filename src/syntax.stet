@@ -1,5 +1,6 @@
 // Parses a tree file into declarations. Names and arguments are checked later, by library.stet.
 import ./conditions { Condition }
+import ./kinds { Values }
 import ./source { Place, Problem, Source }
 import ./tokens { Call, Name, Tokens }
 
@@ -7,7 +8,7 @@ pub data Declaration { name: Name, parameters: List<Parameter> = [], meaning: Me
 
 pub data Parameter { name: Name, kind: Name }
 
-pub type Meaning = kind(values: List<Name>) | fact | action | tree(body: List<Statement>)
+pub type Meaning = kind(Values) | fact | action | tree(body: List<Statement>)
 
 // A body is a flat list in source order, so that deep nesting needs no recursion. A statement
 // that's directly in the tree has depth 1, and a block's children follow it, one deeper.
@@ -44,7 +45,7 @@ fn parse_declaration(edit tokens: Tokens) -> Declaration {
     tokens.expect_mark("=")
     var values: List<Name> = [tokens.name("a value")]
     while tokens.eat("|") { values.push(tokens.name("a value")) }
-    return Declaration { name, meaning: :kind(values) }
+    return Declaration { name, meaning: :kind(Values.of(values)) }
   }
 
   if tokens.eat_word("fact") { return parse_heading(edit tokens, :fact) }

@@ -8,7 +8,7 @@ fn mistake_in(text: Str) -> Text {
 test "each sort of declaration is read" {
   declarations = parsed("kind End = keeper | bowler  fact near  action throw(end: End, via: End)")
   expect declarations.map(one => one.name.text) == ["End", "near", "throw"]
-  expect declarations[0].meaning is :kind(values) and values.size == 2
+  expect declarations[0].meaning is :kind(values) and values.names.size == 2
   expect declarations[1].meaning is :fact
   expect declarations[2].parameters.map(one => one.name.text) == ["end", "via"]
 }
