@@ -5,32 +5,22 @@
 2. An action that's stopped, by a switch or by giving up or both at once, is canceled exactly once. No action ends twice, or is dropped without ending.
 3. A sequence resumes at its unfinished child, unless it's a block that's due or is inside one. Then it starts no other child. It never repeats or skips one.
 4. Each use of a shared tree has its own progress and its own arguments, and counts its own steps, from the latest start of its own `within`.
-5. Files with a wrong argument, an unknown name or a tree that uses itself are refused before anything runs.
+5. Every command refuses files with a wrong argument, an unknown name, a tree that uses itself or a tree that expands to more than 1,000,000 lines, before anything runs.
 6. A line is marked unvisited only if it never ran, and every line that never ran is marked. That's over the whole timeline, even with `--steps`.
-7. No tree in files that pass `check` expands to more than 1,000,000 lines.
-8. No step ends inside an `only while` whose condition is false, or inside a `within` whose time is up. Neither gives up unless it's due.
-9. A step that's printed reads exactly as it does without `--steps`.
-10. With `--steps`, the summary lists every run that shares a step with the range, and no other, with the same steps and ending as without it.
-11. No value that's given to an option is dropped: it's used, or the command is refused.
-12. Every ignored outcome is either listed in a printed step or counted in the summary, and never both.
+7. No step ends inside an `only while` whose condition is false, or inside a `within` whose time is up. Neither gives up unless it's due.
+8. `--steps` only selects. A step that's printed reads exactly as it does without it, and the summary lists every run that shares a step with the range, and no other, with the same steps and ending.
+9. No value that's given to an option is dropped: it's used, or the command is refused. Reading a `#` in `--tree` as the start of a comment counts as using the value.
+10. Every ignored outcome is either listed in a printed step or counted in the summary, and never both.
 
 ## Other rules
-- When the whole tree ends, it starts again from its top in the next step.
-- An action that finishes in the step in which it's interrupted finishes, and isn't canceled. The choice still switches.
-- A running `when` carries on when its own condition stops holding.
-- An interrupted branch loses its progress, and starts from its top the next time.
-- If nested interruptible choices could both switch in one step, the outer one does.
-- An outcome for an action that wasn't already running is ignored, and isn't kept for later. It isn't a mistake, so one timeline can serve several trees.
 - A kind that doesn't exist is reported where a parameter names it, and not at the calls that use that parameter.
 - A step can't give the same fact or action twice, and a timeline needs at least one step.
 - An action that's running when the timeline ends is shown as still running, and isn't canceled.
 - An empty block succeeds at once, but a choice needs at least one branch.
-- A `when` or an `only while` whose condition was only ever false counts as unvisited.
 - `not` binds tightest, then `and`, then `or`. A condition that's nested 1,000 deep or more is refused.
 - A line ends with LF, CR LF or CR. Unicode's line and paragraph separators are refused, even in a comment, unless they're in a step's title.
 - Names are ASCII letters, digits and `_`, and aren't keywords. Kinds, facts, actions and trees can't share a name, and a parameter can't be named like a value.
 - The number in a `within` may have leading zeros, which aren't printed. `1,000` and `1.5` are wrong numbers, reported where they begin. A missing `steps` is reported where it should be.
-- The length of an expanded line has no limit.
 - The printed tree has one row for each statement, with its arguments filled in, and no comments or braces.
 - If several sets of trees use themselves, only one of those cycles is reported at a time.
 - The numbers in `--steps` may have leading zeros, which aren't printed, and any number of digits. The heading names the range even if that's the whole timeline.

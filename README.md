@@ -53,6 +53,15 @@ A condition joins facts with `not`, `and`, `or` and parentheses.
 
 A tree may expand to at most 1,000,000 lines, counted as `show` prints them. A larger one is a mistake for every command, whichever tree is to be followed. Each tree that's over the limit, and uses no tree that is, is reported at its name, in the order of the files and their lines. Sizes are only reported when the tree files have no other mistake. The length of a line isn't limited, and memory also grows with each use's copy of a condition, so a long condition that's used very often can exhaust it in a tree that's within the limit.
 
+### Switching
+
+An interruptible choice switches to the highest branch above the running one whose condition holds and that isn't held back. That branch starts in the same step.
+
+- The running action or wait is canceled, exactly once, and the blocks between it and the choice are `interrupted`.
+- If it finishes in that very step, it isn't canceled. The choice still switches.
+- An interrupted branch loses its progress, and starts from its top the next time.
+- If nested choices could both switch in one step, the outer one does.
+
 ### A branch that fails is held back
 
 When a branch of an interruptible choice starts and then fails, at once or later, it doesn't interrupt again until its condition has been false. False in the step of the failure counts.
@@ -141,7 +150,7 @@ step
 
 A title is on one line, and ends at its second quote. There are no escapes, so it can't hold a quote. A `#` inside a title is text, and a `#` directly after its closing quote is a mistake: a comment needs a space before it there. Any other `#` begins a comment.
 
-Every fact starts false, and keeps its value until a step changes it. In each step, the facts and outcomes arrive together, and then the fielder goes as far as it can.
+Every fact starts false, and keeps its value until a step changes it. In each step, the facts and outcomes arrive together, and then the fielder goes as far as it can. When the whole tree ends, it starts again from its top in the next step.
 
 ## Reading the output
 
@@ -161,7 +170,7 @@ Step 3: It's in the air
 
 If a step ends with a choice still running a lower branch, a held-back `when` that has no other note gets `held back, as it already failed`. That isn't a visit, and adds nothing to the summary.
 
-The summary gives the steps in which each line ran, and how it ended. `!` marks a line that never started.
+The summary gives the steps in which each line ran, and how it ended. `!` marks a line that never started, such as a `when` or an `only while` whose condition was only ever false.
 
 ```
   examples/cover.bt:5          do chase                               2-3 canceled, 4-5 succeeded
@@ -169,7 +178,7 @@ The summary gives the steps in which each line ran, and how it ended. `!` marks 
 ! examples/cover.bt:7            when batter_short(bowler)            unvisited
 ```
 
-An outcome for an action that wasn't running is ignored, and its step lists it under `Ignored, as it wasn't running`. If `--summary` or `--steps` leaves out any such steps, a line directly under the summary's heading counts their ignored outcomes, and names the first. The exit code is still 0.
+An outcome for an action that wasn't already running is ignored, and isn't kept for later. Its step lists it under `Ignored, as it wasn't running`. If `--summary` or `--steps` leaves out any such steps, a line directly under the summary's heading counts their ignored outcomes, and names the first. It isn't a mistake, so the exit code is still 0, and one timeline can serve several trees.
 
 ```
 Summary of 3 steps
