@@ -12,12 +12,18 @@ const sweeper: [u8] = embed "../examples/sweeper.bt"
 const called_off: [u8] = embed "../examples/called_off.timeline"
 const readme: [u8] = embed "../README.md"
 
-fn with_examples(scene: fn()) {
-  scenarios.run(main, autostart: false, files: [("common.bt", common), ("cover.bt", cover)], scene)
+// A file's name and what it holds.
+type File = (Str, [u8])
+
+const example_trees: [File] = [("common.bt", common), ("cover.bt", cover)]
+
+// Plays a scene on a machine that has these files, and on which `run_command` runs the program.
+fn with_files(files: [File], program: concurrent fn() -> u8 = main, scene: fn()) {
+  scenarios.run(program, autostart: false, files: files, scene)
 }
 
 test "check accepts the examples, in either order" with scenarios {
-  with_examples(() => {
+  with_files(example_trees, () => {
     for files in ["common.bt cover.bt", "cover.bt common.bt"] {
       expect run_command("check {files}")
         == CommandResult { stdout: "No mistakes in 2 trees, 5 actions and 5 facts.\n" }
@@ -26,7 +32,7 @@ test "check accepts the examples, in either order" with scenarios {
 }
 
 test "check lists every mistake, and exits with 1" with scenarios {
-  with_examples(() => {
+  with_files(example_trees, () => {
     write_file("bad.bt", "tree slip \{\n  use return_ball(umpire)\n  do sledge\n}")
     expect run_command("check common.bt bad.bt") == CommandResult {
       exit_code: 1,
@@ -41,8 +47,8 @@ test "check lists every mistake, and exits with 1" with scenarios {
 
 test "the message for a wrong value doesn't list all of a large kind" with scenarios {
   values = List.filled_by(51, at => "v{at}")
-  scenarios.run(main, autostart: false, () => {
-    write_file("f.bt", "kind K = {values.join(" | ")}\naction go(k: K)\ntree t \{ do go(z) }\n")
+  trees = "kind K = {values.join(" | ")}\naction go(k: K)\ntree t \{ do go(z) }\n"
+  with_files([("f.bt", trees)], () => {
     expect run_command("check f.bt") == CommandResult {
       exit_code: 1,
       stderr: "f.bt:3:16: `z` isn't a value of K, which has {values[..50].join(", ")} and 1 more\n",
@@ -51,7 +57,7 @@ test "the message for a wrong value doesn't list all of a large kind" with scena
 }
 
 test "a wrong command line or an unreadable file exits with 2" with scenarios {
-  with_examples(() => {
+  with_files(example_trees, () => {
     expect run_command("check x")
       == CommandResult { exit_code: 2, stderr: "fielder: \"x\": no such file or folder\n" }
     write_file("binary.bt", [u8(255)])
@@ -61,7 +67,7 @@ test "a wrong command line or an unreadable file exits with 2" with scenarios {
 }
 
 test "show prints the tree that's asked for, with its arguments" with scenarios {
-  with_examples(() => {
+  with_files(example_trees, () => {
     expect run_command("show common.bt --tree 'return_ball(bowler)'") == CommandResult {
       stdout: """
         common.bt:16  tree return_ball(bowler)
@@ -81,7 +87,7 @@ fn usage_error(message: Str) -> CommandResult {
 }
 
 test "show doesn't guess which tree is meant" with scenarios {
-  with_examples(() => {
+  with_files(example_trees, () => {
     write_file("slip.bt", `tree slip { do dive }`)
     expect run_command("show common.bt cover.bt slip.bt")
       == usage_error("choose a tree with --tree, such as one of cover, slip")
@@ -96,7 +102,7 @@ test "show doesn't guess which tree is meant" with scenarios {
   })
 }
 
-const slip = `
+const dive_chase_or_walk = `
   tree slip {
     interruptible choice {
       when catch_on { do dive }
@@ -107,8 +113,8 @@ const slip = `
   `
 
 test "run prints the active path and what happened, for each step" with scenarios {
-  with_examples(() => {
-    write_file("slip.bt", slip)
+  with_files(example_trees, () => {
+    write_file("slip.bt", dive_chase_or_walk)
     write_file(
       "t",
       `step  step "Edged" catch_on is true  step walk_in succeeds  step dive succeeds`,
@@ -178,7 +184,7 @@ test "run prints the active path and what happened, for each step" with scenario
 }
 
 test "a mistake late in a timeline stops the run before its first step" with scenarios {
-  with_examples(() => {
+  with_files(example_trees, () => {
     write_file("t", "step\nstep\n  throw(umpire) fails")
     expect run_command("run common.bt cover.bt -t t") == CommandResult {
       exit_code: 1,
@@ -188,7 +194,7 @@ test "a mistake late in a timeline stops the run before its first step" with sce
 }
 
 test "a step's title can't control the terminal" with scenarios {
-  with_examples(() => {
+  with_files(example_trees, () => {
     write_file("t", "step \"\u{1b}[2J\"")
     expect run_command("run common.bt cover.bt -t t").stdout.starts_with("Step 1: \u{fffd}[2J\n")
   })
@@ -198,7 +204,7 @@ test "a `#` directly after a title is refused, and doesn't hide the rest of its 
     with scenarios {
   (title, column) = each((`"Ball "#2" is hit"`, 13), (`"Ball \"#2\" is hit"`, 14))
   message = "a title can't hold a quote, and a comment needs a space before it here"
-  with_examples(() => {
+  with_files(example_trees, () => {
     write_file("t", "step {title} ball_coming is true\n")
     expect run_command("run common.bt cover.bt -t t")
       == CommandResult { exit_code: 1, stderr: "t:1:{column}: {message}\n" }
@@ -206,7 +212,7 @@ test "a `#` directly after a title is refused, and doesn't hide the rest of its 
 }
 
 test "a comment ends with its line, even where lines end with just a CR" with scenarios {
-  with_examples(() => {
+  with_files(example_trees, () => {
     write_file("bad.bt", "# First slip\rtree slip \{\r  do sledge\r}")
     expect run_command("check bad.bt") == CommandResult {
       exit_code: 1,
@@ -220,7 +226,7 @@ test "a comment ends with its line, even where lines end with just a CR" with sc
 }
 
 test "the summary tells the uses of a shared tree apart" with scenarios {
-  with_examples(() => {
+  with_files(example_trees, () => {
     write_file("t", drive)
     expect run_command("run common.bt cover.bt -t t --summary") == CommandResult {
       stdout: """
@@ -252,7 +258,7 @@ test "the summary tells the uses of a shared tree apart" with scenarios {
 }
 
 test "the summary shows what's still running when the timeline ends" with scenarios {
-  with_examples(() => {
+  with_files(example_trees, () => {
     write_file("t", "step step")
     expect run_command("run common.bt cover.bt -t t --summary").stdout
       .contains(" 1-2 still running\nUnvisited: 15 of 19 lines\n")
@@ -260,9 +266,7 @@ test "the summary shows what's still running when the timeline ends" with scenar
 }
 
 fn expect_run(trees: Str, steps: Str, options: Str, printed: Str) {
-  scenarios.run(main, autostart: false, () => {
-    write_file("f.bt", trees)
-    write_file("t", steps)
+  with_files([("f.bt", trees), ("t", steps)], () => {
     expect run_command("run f.bt -t t {options}") == CommandResult { stdout: printed }
   })
 }
@@ -914,8 +918,7 @@ test "`only`, `while`, `within` and `steps` are still names" with scenarios {
       within 1000000 step { use close_in(bowler) }
     }
     `
-  scenarios.run(main, autostart: false, () => {
-    write_file("f.bt", trees)
+  with_files([("f.bt", trees)], () => {
     expect run_command("show f.bt") == CommandResult {
       stdout: """
         f.bt:7  tree cover
@@ -932,8 +935,8 @@ test "`only`, `while`, `within` and `steps` are still names" with scenarios {
 }
 
 test "check refuses a `within` of no steps" with scenarios {
-  scenarios.run(main, autostart: false, () => {
-    write_file("f.bt", "action chase\ntree cover \{\n  within 0 steps \{ do chase }\n}\n")
+  trees = "action chase\ntree cover \{\n  within 0 steps \{ do chase }\n}\n"
+  with_files([("f.bt", trees)], () => {
     expect run_command("check f.bt") == CommandResult {
       exit_code: 1,
       stderr: "f.bt:3:10: expected a number from 1 to 1000000, but found `0`\n",
@@ -950,7 +953,7 @@ test "the README's examples of giving up and of --steps run as shown" with scena
   option = each("--summary", "--steps 6")
   command =
     "run examples/common.bt examples/sweeper.bt --timeline examples/called_off.timeline {option}"
-  scenarios.run(main, autostart: false, files: files, () => {
+  with_files(files, () => {
     result = run_command(command)
     expect (result.exit_code, result.stderr) == (0, "")
     expect readme.contains(sweeper)
@@ -958,19 +961,11 @@ test "the README's examples of giving up and of --steps run as shown" with scena
   })
 }
 
-const mid_on = "action walk_in\ntree mid_on \{\n  do walk_in\n}\n"
+const walker = "action walk_in\ntree mid_on \{\n  do walk_in\n}\n"
 const six_steps = "step  step walk_in fails  step  step  step walk_in succeeds  step"
 
-fn with_mid_on(scene: fn()) {
-  scenarios.run(main, autostart: false, () => {
-    write_file("f.bt", mid_on)
-    write_file("t", six_steps)
-    scene()
-  })
-}
-
 test "--steps prints only those steps, as they read without it" with scenarios {
-  with_mid_on(() => {
+  with_files([("f.bt", walker), ("t", six_steps)], () => {
     whole = run_command("run f.bt -t t").stdout.split_text("\n\n").map(step => "{step}\n\n")
     for first in 1..=6 {
       for last in first..=6 {
@@ -982,7 +977,7 @@ test "--steps prints only those steps, as they read without it" with scenarios {
 }
 
 test "a wrong --steps is a wrong command line" with scenarios {
-  with_mid_on(() => {
+  with_files([("f.bt", walker), ("t", six_steps)], () => {
     for range in ["7-9", "7", "99999999999999999999"] {
       expect run_command("run f.bt -t t --steps {range}")
         == usage_error("--steps: the timeline ends at step 6")
@@ -998,7 +993,7 @@ test "a wrong --steps is a wrong command line" with scenarios {
 
 test "mistakes in files come after a malformed --steps, and before one past the end"
     with scenarios {
-  with_mid_on(() => {
+  with_files([("f.bt", walker), ("t", six_steps)], () => {
     write_file("t", "step  step sledge fails")
     expect run_command("run f.bt -t t --steps 0").exit_code == 2
     expect run_command("run f.bt -t t --steps {each(1, 9)}")
@@ -1014,7 +1009,7 @@ test "an option with a value can't be repeated, in any spelling" with scenarios 
     ("run f.bt -t a", "--tree", ["--tree nope", "--tree=t"]),
     ("show f.bt", "--tree", ["--tree t", "--tree="]),
   ]
-  scenarios.run(main, autostart: false, () => {
+  with_files([], () => {
     for (command, option, spellings) in cases {
       for first in spellings {
         for second in spellings {
@@ -1027,7 +1022,7 @@ test "an option with a value can't be repeated, in any spelling" with scenarios 
 }
 
 test "--summary has no value to lose, so it can be repeated" with scenarios {
-  with_mid_on(() => {
+  with_files([("f.bt", walker), ("t", six_steps)], () => {
     expect run_command("run f.bt -t t --summary --summary")
       == CommandResult { stdout: run_command("run f.bt -t t --summary").stdout }
   })
@@ -1120,7 +1115,7 @@ test "--summary with --steps prints only the narrowed summary" with scenarios {
   )
 
   expect_run(
-    mid_on,
+    walker,
     six_steps,
     "--summary --steps 4-4",
     """
@@ -1226,7 +1221,7 @@ test "one step can be asked for, and what's still running runs to the timeline's
 
 test "a range that goes past the timeline ends at its last step" with scenarios {
   expect_run(
-    mid_on,
+    walker,
     six_steps,
     "--steps 5-99",
     """
@@ -1252,7 +1247,7 @@ test "a range that goes past the timeline ends at its last step" with scenarios 
 
 test "the steps in a summary's heading have no commas" with scenarios {
   expect_run(
-    mid_on,
+    walker,
     "step ".repeat(1001),
     "--summary --steps 01000-2000",
     """
@@ -1354,18 +1349,15 @@ test "the count of ignored outcomes has commas, and the step's number doesn't" w
   )
 }
 
-fn with_project(project: Project, scene: fn()) {
-  scenarios.run(main, autostart: false, () => {
-    for page in project.pages { write_file(page.name, page.text) }
-    scene()
-  })
+fn files_of(project: Project) -> List<File> {
+  project.pages.map(page => (page.name[..], page.text.bytes))
 }
 
 test "all that's printed for random trees and timelines matches a plain model" (seed: u64)
     with scenarios {
   project = written.project(seed)
   printed = model.printed(project.scenario)
-  with_project(project, () => {
+  with_files(files_of(project), () => {
     expect run_command("show {project.arguments}") == CommandResult { stdout: printed.show }
     expect run_command("run {project.arguments} -t t") == CommandResult { stdout: printed.run }
     expect run_command("run {project.arguments} -t t --summary")
@@ -1388,7 +1380,7 @@ test "all that's printed for a random range of steps matches the plain model" (
   project = written.project(seed)
   (first, last) = drawn_range(project, start, length)
   printed = model.printed(project.scenario, (first, last))
-  with_project(project, () => {
+  with_files(files_of(project), () => {
     command = "run {project.arguments} -t t --steps {first}-{last}"
     expect run_command(command) == CommandResult { stdout: printed.run }
     expect run_command("{command} --summary") == CommandResult { stdout: printed.summary }
@@ -1414,7 +1406,7 @@ test "whichever steps are printed, each ignored outcome is listed or counted, an
 ) with scenarios {
   project = written.project(seed)
   (first, last) = drawn_range(project, start, length)
-  with_project(project, () => {
+  with_files(files_of(project), () => {
     command = "run {project.arguments} -t t"
     total = ignored_count(run_command(command).stdout)
     for options in ["--summary", "--steps {first}-{last}", "--summary --steps {first}-{last}"] {
@@ -1426,7 +1418,7 @@ test "whichever steps are printed, each ignored outcome is listed or counted, an
 test "one wrong name or argument, anywhere, is refused there before anything runs" (seed: u64)
     with scenarios {
   project = written.project(seed)
-  with_project(project, () => {
+  with_files(files_of(project), () => {
     for page in project.pages {
       for mistake in mistakes.drawn_in(page, project.scenario, seed) {
         write_file(page.name, mistake.text)
@@ -1451,7 +1443,7 @@ fn without_column(report: Str) -> Text {
 test "one more use, anywhere, is refused just if a tree then uses itself" (seed: u64)
     with scenarios {
   project = written.project(seed)
-  with_project(project, () => {
+  with_files(files_of(project), () => {
     for page in project.pages {
       for extra in mistakes.extra_uses(page, project.scenario, seed) {
         write_file(page.name, extra.text)
@@ -1486,7 +1478,7 @@ test "damaged input is run or refused with a message" (
   var damaged = copy input.original
   at = Int(position) % damaged.size
   if new_byte is some(byte) { damaged[at] = byte } else { damaged.truncate(at) }
-  with_examples(() => {
+  with_files(example_trees, () => {
     write_file("t", drive)
     write_file(input.name, damaged)
     result = run_command("run common.bt cover.bt -t t --tree cover")
@@ -1508,8 +1500,8 @@ fn main_in_little_memory() -> u8 {
 }
 
 test "show doesn't hold all of a deeply indented tree's text in memory" with scenarios {
-  scenarios.run(main_in_little_memory, autostart: false, () => {
-    write_file("a.bt", "tree t \{{"sequence \{".repeat(3000)}{"}".repeat(3001)}")
+  trees = "tree t \{{"sequence \{".repeat(3000)}{"}".repeat(3001)}"
+  with_files([("a.bt", trees)], program: main_in_little_memory, () => {
     result = run_command("show a.bt")
     expect (result.exit_code, result.stderr) == (0, "")
     expect result.stdout.count("\n") == 3001
@@ -1529,9 +1521,7 @@ fn sprawling_trees() -> List<Text> {
 test "no listing takes memory for its indents or its padding" with scenarios {
   trees = each(sprawling_trees())
   (command, line_count) = each(("show", 3001), ("run -t t --summary", 3003), ("run -t t", 6006))
-  scenarios.run(main_in_little_memory, autostart: false, () => {
-    write_file("a.bt", trees)
-    write_file("t", "step")
+  with_files([("a.bt", trees), ("t", "step")], program: main_in_little_memory, () => {
     result = run_command("{command} a.bt")
     expect (result.exit_code, result.stderr, result.stdout.count("\n")) == (0, "", line_count)
   })
@@ -1545,9 +1535,8 @@ fn doubling_trees(count: Size) -> Text {
 
 test "every command refuses a tree that's too large, without expanding it" with scenarios {
   command = each("check", "show", "show --tree t0", "run -t t", "run -t t --tree t0")
-  scenarios.run(main_in_little_memory, autostart: false, () => {
-    write_file("f.bt", doubling_trees(each(30, 70)))
-    write_file("t", "step")
+  trees = doubling_trees(each(30, 70))
+  with_files([("f.bt", trees), ("t", "step")], program: main_in_little_memory, () => {
     expect run_command("{command} f.bt") == CommandResult {
       exit_code: 1,
       stderr: "f.bt:21:6: `t19` expands to more than 1,000,000 lines\n",
