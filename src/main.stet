@@ -95,7 +95,7 @@ fn perform(command: Command) {
   }
 }
 
-fn main() -> u8 {
+pub fn main() -> u8 {
   command = cli.read<Command>("fielder", reject_repeats: true) catch e { return cli.report(e) }
   perform(command) catch failure {
     return match failure {

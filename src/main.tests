@@ -1,26 +1,13 @@
 // These tests run the real main on a simulated machine.
 import tasks
 import server/scenarios { CommandResult, run_command, write_file }
+import ./end_to_end/machine {
+  File, called_off, common, cover, drive, example_trees, expect_run, sweeper, usage_error,
+  with_files,
+}
 import ./mistakes
 import ./model
 import ./written { Project }
-
-const common: [u8] = embed "../examples/common.bt"
-const cover: [u8] = embed "../examples/cover.bt"
-const drive: [u8] = embed "../examples/drive.timeline"
-const sweeper: [u8] = embed "../examples/sweeper.bt"
-const called_off: [u8] = embed "../examples/called_off.timeline"
-const readme: [u8] = embed "../README.md"
-
-// A file's name and what it holds.
-type File = (Str, [u8])
-
-const example_trees: [File] = [("common.bt", common), ("cover.bt", cover)]
-
-// Plays a scene on a machine that has these files, and on which `run_command` runs the program.
-fn with_files(files: [File], program: concurrent fn() -> u8 = main, scene: fn()) {
-  scenarios.run(program, autostart: false, files: files, scene)
-}
 
 test "check accepts the examples, in either order" with scenarios {
   with_files(example_trees, () => {
@@ -80,10 +67,6 @@ test "show prints the tree that's asked for, with its arguments" with scenarios 
 
     expect run_command("show common.bt cover.bt").stdout.starts_with("cover.bt:1    tree cover\n")
   })
-}
-
-fn usage_error(message: Str) -> CommandResult {
-  CommandResult { exit_code: 2, stderr: "fielder: {message}\n" }
 }
 
 test "show doesn't guess which tree is meant" with scenarios {
@@ -262,12 +245,6 @@ test "the summary shows what's still running when the timeline ends" with scenar
     write_file("t", "step step")
     expect run_command("run common.bt cover.bt -t t --summary").stdout
       .contains(" 1-2 still running\nUnvisited: 15 of 19 lines\n")
-  })
-}
-
-fn expect_run(trees: Str, steps: Str, options: Str, printed: Str) {
-  with_files([("f.bt", trees), ("t", steps)], () => {
-    expect run_command("run f.bt -t t {options}") == CommandResult { stdout: printed }
   })
 }
 
@@ -943,6 +920,8 @@ test "check refuses a `within` of no steps" with scenarios {
     }
   })
 }
+
+const readme: [u8] = embed "../README.md"
 
 test "the README's examples of giving up and of --steps run as shown" with scenarios {
   files = [
