@@ -9,6 +9,10 @@ pub const drive: [u8] = embed "../../examples/drive.timeline"
 pub const sweeper: [u8] = embed "../../examples/sweeper.bt"
 pub const called_off: [u8] = embed "../../examples/called_off.timeline"
 
+// A tree of one action, and a timeline in which it fails, succeeds and is left running.
+pub const walker = "action walk_in\ntree mid_on \{\n  do walk_in\n}\n"
+pub const six_steps = "step  step walk_in fails  step  step  step walk_in succeeds  step"
+
 // A file's name and what it holds.
 pub type File = (Str, [u8])
 
