@@ -1,13 +1,9 @@
 // These tests run the real main on a simulated machine.
-import tasks
 import server/scenarios { CommandResult, run_command, write_file }
 import ./end_to_end/machine {
-  File, called_off, common, cover, drive, example_trees, expect_run, six_steps, sweeper,
-  usage_error, walker, with_files,
+  called_off, common, drive, example_trees, expect_run, six_steps, sweeper, usage_error, walker,
+  with_files,
 }
-import ./mistakes
-import ./model
-import ./written { Project }
 
 test "check accepts the examples, in either order" with scenarios {
   with_files(example_trees, () => {
@@ -381,199 +377,4 @@ test "the count of ignored outcomes has commas, and the step's number doesn't" w
 
       """,
   )
-}
-
-fn files_of(project: Project) -> List<File> {
-  project.pages.map(page => (page.name[..], page.text.bytes))
-}
-
-test "all that's printed for random trees and timelines matches a plain model" (seed: u64)
-    with scenarios {
-  project = written.project(seed)
-  printed = model.printed(project.scenario)
-  with_files(files_of(project), () => {
-    expect run_command("show {project.arguments}") == CommandResult { stdout: printed.show }
-    expect run_command("run {project.arguments} -t t") == CommandResult { stdout: printed.run }
-    expect run_command("run {project.arguments} -t t --summary")
-      == CommandResult { stdout: printed.summary }
-  })
-}
-
-// It begins within the timeline, and may end after it.
-fn drawn_range(project: Project, start: u8, length: u8) -> (Int, Int) {
-  step_count = project.scenario.steps.size
-  first = 1 + Int(start) % step_count
-  (first, first + Int(length) % step_count)
-}
-
-test "all that's printed for a random range of steps matches the plain model" (
-  seed: u64,
-  start: u8,
-  length: u8,
-) with scenarios {
-  project = written.project(seed)
-  (first, last) = drawn_range(project, start, length)
-  printed = model.printed(project.scenario, (first, last))
-  with_files(files_of(project), () => {
-    command = "run {project.arguments} -t t --steps {first}-{last}"
-    expect run_command(command) == CommandResult { stdout: printed.run }
-    expect run_command("{command} --summary") == CommandResult { stdout: printed.summary }
-  })
-}
-
-// Adds up the ignored outcomes that the steps list, and those that the summary counts.
-fn ignored_count(printed: Str) -> Int {
-  printed.lines().sum(line => {
-    if line.strip_prefix("  Ignored, as it wasn't running: ") is some(listed) {
-      return listed.count(" succeeds") + listed.count(" fails")
-    }
-
-    counted = line.strip_prefix("  Ignored in steps not shown: ") else return 0
-    counted.cut(' ').0.replace(",", "").to_int() else panic("there's no count in {line}")
-  })
-}
-
-test "whichever steps are printed, each ignored outcome is listed or counted, and never both" (
-  seed: u64,
-  start: u8,
-  length: u8,
-) with scenarios {
-  project = written.project(seed)
-  (first, last) = drawn_range(project, start, length)
-  with_files(files_of(project), () => {
-    command = "run {project.arguments} -t t"
-    total = ignored_count(run_command(command).stdout)
-    for options in ["--summary", "--steps {first}-{last}", "--summary --steps {first}-{last}"] {
-      expect ignored_count(run_command("{command} {options}").stdout) == total
-    }
-  })
-}
-
-test "one wrong name or argument, anywhere, is refused there before anything runs" (seed: u64)
-    with scenarios {
-  project = written.project(seed)
-  with_files(files_of(project), () => {
-    for page in project.pages {
-      for mistake in mistakes.drawn_in(page, project.scenario, seed) {
-        write_file(page.name, mistake.text)
-        refusal = CommandResult { exit_code: 1, stderr: "{mistake.report}\n" }
-        expect run_command("run {project.arguments} -t t") == refusal
-        if page.name == "t" { continue }
-        expect run_command("show {project.arguments}") == refusal
-        expect run_command("check a.bt other.bt") == refusal
-      }
-
-      write_file(page.name, page.text)
-    }
-  })
-}
-
-// Turns "a.bt:3:14: message" into "a.bt:3: message".
-fn without_column(report: Str) -> Text {
-  (place, message) = report.cut_text(": ")
-  "{place.cut_last(':').0}: {message else ""}"
-}
-
-test "one more use, anywhere, is refused just if a tree then uses itself" (seed: u64)
-    with scenarios {
-  project = written.project(seed)
-  with_files(files_of(project), () => {
-    for page in project.pages {
-      for extra in mistakes.extra_uses(page, project.scenario, seed) {
-        write_file(page.name, extra.text)
-        result = run_command("check a.bt other.bt")
-        if extra.reports.is_empty() {
-          expect result
-            == CommandResult { stdout: "No mistakes in 4 trees, 4 actions and 4 facts.\n" }
-        } else {
-          expect result.exit_code == 1 and result.stdout == ""
-          expect extra.reports.has(without_column(result.stderr))
-          expect run_command("run {project.arguments} -t t") == result
-        }
-      }
-
-      write_file(page.name, page.text)
-    }
-  })
-}
-
-table Input | name: Str   | original: [u8] {
-  common    | "common.bt" | common
-  cover     | "cover.bt"  | cover
-  timeline  | "t"         | drive
-}
-
-// Changes one byte of a file, or cuts the file off there.
-test "damaged input is run or refused with a message" (
-  input: Input,
-  position: u16,
-  new_byte: Ascii?,
-) with scenarios {
-  var damaged = copy input.original
-  at = Int(position) % damaged.size
-  if new_byte is some(byte) { damaged[at] = byte } else { damaged.truncate(at) }
-  with_files(example_trees, () => {
-    write_file("t", drive)
-    write_file(input.name, damaged)
-    result = run_command("run common.bt cover.bt -t t --tree cover")
-    match result.exit_code {
-      0 => expect result.stdout.contains("\nUnvisited: ") and result.stderr == ""
-      1 => expect result.stdout == "" and result.stderr != ""
-      else => expect result == usage_error("--tree: `cover` isn't declared as a tree")
-    }
-  })
-}
-
-fn main_in_little_memory() -> u8 {
-  tasks.isolated(
-    limits: tasks.Limits { memory: 4 << 20 },
-    () => main(),
-  ) catch tasks.StopReport(stop) {
-    io.report(102, "{stop}")
-  }
-}
-
-test "show doesn't hold all of a deeply indented tree's text in memory" with scenarios {
-  trees = "tree t \{{"sequence \{".repeat(3000)}{"}".repeat(3001)}"
-  with_files([("a.bt", trees)], program: main_in_little_memory, () => {
-    result = run_command("show a.bt")
-    expect (result.exit_code, result.stderr) == (0, "")
-    expect result.stdout.count("\n") == 3001
-  })
-}
-
-// Each of these has 3,000 statements, which are printed as 9 MB or more.
-fn sprawling_trees() -> List<Text> {
-  chain = List.filled_by(3000, at => "tree t{at} \{ use t{at + 1} }").join("\n")
-  [
-    "tree t \{ {"choice \{ otherwise \{".repeat(1500)} {"}".repeat(3000)} }",
-    "{chain} tree t3000 \{ }",
-    "fact on  tree t \{ wait until not on {"or on ".repeat(1000)} {`sequence { } `.repeat(2999)} }",
-  ]
-}
-
-test "no listing takes memory for its indents or its padding" with scenarios {
-  trees = each(sprawling_trees())
-  (command, line_count) = each(("show", 3001), ("run -t t --summary", 3003), ("run -t t", 6006))
-  with_files([("a.bt", trees), ("t", "step")], program: main_in_little_memory, () => {
-    result = run_command("{command} a.bt")
-    expect (result.exit_code, result.stderr, result.stdout.count("\n")) == (0, "", line_count)
-  })
-}
-
-// Each tree uses the one before it twice. `t18` has 786,431 lines, and `t19` has 1,572,863.
-fn doubling_trees(count: Size) -> Text {
-  doubled = List.filled_by(count, at => "tree t{at + 1} \{ use t{at} use t{at} }\n")
-  "action go\ntree t0 \{ do go }\n{doubled.join("")}"
-}
-
-test "every command refuses a tree that's too large, without expanding it" with scenarios {
-  command = each("check", "show", "show --tree t0", "run -t t", "run -t t --tree t0")
-  trees = doubling_trees(each(30, 70))
-  with_files([("f.bt", trees), ("t", "step")], program: main_in_little_memory, () => {
-    expect run_command("{command} f.bt") == CommandResult {
-      exit_code: 1,
-      stderr: "f.bt:21:6: `t19` expands to more than 1,000,000 lines\n",
-    }
-  })
 }

@@ -1,6 +1,6 @@
-// A plain behavior tree, written from the README's rules, for main.tests to compare the command
-// with. Unlike the engine, it ticks recursively from the root, and each block remembers its child.
-// It calls none of the program's code.
+// A plain behavior tree, written from the README's rules, to compare the command with. Unlike the
+// engine, it ticks recursively from the root, and each block remembers its child. It calls none
+// of the program's code.
 import ./drawn { Call, Scenario, Sort, Statement, Step, Test }
 
 type Status = running | succeeded | failed
