@@ -6,8 +6,6 @@ import ../main
 pub const common: [u8] = embed "../../examples/common.bt"
 pub const cover: [u8] = embed "../../examples/cover.bt"
 pub const drive: [u8] = embed "../../examples/drive.timeline"
-pub const sweeper: [u8] = embed "../../examples/sweeper.bt"
-pub const called_off: [u8] = embed "../../examples/called_off.timeline"
 
 // A tree of one action, and a timeline in which it fails, succeeds and is left running.
 pub const walker = "action walk_in\ntree mid_on \{\n  do walk_in\n}\n"
