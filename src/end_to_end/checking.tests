@@ -70,3 +70,32 @@ test "a comment ends with its line, even where lines end with just a CR" with sc
       .contains("Step 2\n  Given: catch_on is true\n  Fielder: walk_in canceled, dive started\n")
   })
 }
+
+test "a cycle is reported at a tree that's in it" with scenarios {
+  trees = `
+    tree cover { use field }
+    tree field { use recover }
+    tree recover { use field }
+    `
+  with_files([("f.bt", trees)], () => {
+    expect run_command("check f.bt") == CommandResult {
+      exit_code: 1,
+      stderr: "f.bt:2:6: `field` uses itself: field -> recover -> field\n",
+    }
+  })
+}
+
+test "a step can't give an action twice, however it's spaced" with scenarios {
+  trees = `
+    kind End = keeper | bowler
+    action throw(end: End)
+    tree t { do throw(keeper) }
+    `
+  steps = "step\rstep # the throw\r  throw(keeper) succeeds\r  throw( keeper ) fails\r"
+  with_files([("f.bt", trees), ("f.timeline", steps)], () => {
+    expect run_command("run f.bt --timeline f.timeline") == CommandResult {
+      exit_code: 1,
+      stderr: "f.timeline:4:3: `throw(keeper)` is given twice in this step\n",
+    }
+  })
+}

@@ -329,3 +329,47 @@ test "a branch that's held back in one use of a tree isn't in another" with scen
       """,
   )
 }
+
+test "an `only while` that can't start holds its whole branch back" with scenarios {
+  trees = `
+    fact ball_coming  fact called_off
+    action chase  action walk_in
+    tree cover {
+      interruptible choice {
+        when ball_coming { only while not called_off { do chase } }
+        otherwise { do walk_in }
+      }
+    }
+    `
+  steps = `
+    step ball_coming is true  called_off is true
+    step called_off is false
+    `
+  expect_run(
+    trees,
+    steps,
+    "--steps 2",
+    """
+      Step 2
+        Given: called_off is false
+      > f.bt:3  tree cover
+      > f.bt:4    interruptible choice
+        f.bt:5      when ball_coming             held back, as it already failed
+        f.bt:5        only while not called_off
+        f.bt:5          do chase
+      > f.bt:6      otherwise
+      > f.bt:6        do walk_in                 still running
+
+      Summary of step 2
+        f.bt:3  tree cover                       1-2 still running
+        f.bt:4    interruptible choice           1-2 still running
+        f.bt:5      when ball_coming
+      ! f.bt:5        only while not called_off  unvisited
+      ! f.bt:5          do chase                 unvisited
+        f.bt:6      otherwise                    1-2 still running
+        f.bt:6        do walk_in                 1-2 still running
+      Unvisited: 2 of 7 lines
+
+      """,
+  )
+}

@@ -1,6 +1,6 @@
 // What `run` prints for each step, and in its summary.
 import server/scenarios { CommandResult, run_command, write_file }
-import ./machine { drive, example_trees, with_files }
+import ./machine { drive, example_trees, expect_run, with_files }
 
 const dive_chase_or_walk = `
   tree slip {
@@ -128,4 +128,102 @@ test "the summary shows what's still running when the timeline ends" with scenar
     expect run_command("run common.bt cover.bt -t t --summary").stdout
       .contains(" 1-2 still running\nUnvisited: 15 of 19 lines\n")
   })
+}
+
+test "an action that finishes at a switch isn't canceled, and a `when` outlasts its condition"
+    with scenarios {
+  trees = `
+    fact catch_on
+    action dive  action chase  action pick_up
+    tree cover {
+      interruptible choice {
+        when catch_on { do dive }
+        otherwise { do chase  do pick_up }
+      }
+    }
+    `
+  steps = `
+    step
+    step chase succeeds  catch_on is true
+    step catch_on is false
+    `
+  expect_run(
+    trees,
+    steps,
+    "",
+    """
+      Step 1
+        Fielder: chase started
+      > f.bt:3  tree cover              started
+      > f.bt:4    interruptible choice  started
+        f.bt:5      when catch_on       condition is false
+        f.bt:5        do dive
+      > f.bt:6      otherwise           started
+      > f.bt:6        do chase          started
+        f.bt:6        do pick_up
+
+      Step 2
+        Given: catch_on is true, chase succeeds
+        Fielder: chase succeeded, dive started
+      > f.bt:3  tree cover
+      > f.bt:4    interruptible choice
+      > f.bt:5      when catch_on       started
+      > f.bt:5        do dive           started
+        f.bt:6      otherwise           interrupted
+        f.bt:6        do chase          succeeded
+        f.bt:6        do pick_up
+
+      Step 3
+        Given: catch_on is false
+      > f.bt:3  tree cover
+      > f.bt:4    interruptible choice
+      > f.bt:5      when catch_on
+      > f.bt:5        do dive           still running
+        f.bt:6      otherwise
+        f.bt:6        do chase
+        f.bt:6        do pick_up
+
+      Summary of 3 steps
+        f.bt:3  tree cover              1-3 still running
+        f.bt:4    interruptible choice  1-3 still running
+        f.bt:5      when catch_on       2-3 still running
+        f.bt:5        do dive           2-3 still running
+        f.bt:6      otherwise           1-2 interrupted
+        f.bt:6        do chase          1-2 succeeded
+      ! f.bt:6        do pick_up        unvisited
+      Unvisited: 1 of 7 lines
+
+      """,
+  )
+}
+
+test "a spare tree without parameters is followed, and a spaced `#` after a title is a comment"
+    with scenarios {
+  trees = `
+    kind End = keeper | bowler
+    fact tired
+    action walk_in  action throw(end: End)
+    tree fielder(end: End) { do throw(end) }
+    tree go_home { do walk_in }
+    `
+  steps = `
+    step "Ball " #2" is hit" tired is true
+    `
+  expect_run(
+    trees,
+    steps,
+    "",
+    """
+      Step 1: Ball\u{20}
+        Fielder: walk_in started
+      > f.bt:5  tree go_home  started
+      > f.bt:5    do walk_in  started
+
+      Summary of 1 step
+        f.bt:5  tree go_home  1 still running
+        f.bt:5    do walk_in  1 still running
+      Unvisited: 0 of 2 lines
+
+      """,
+  )
 }

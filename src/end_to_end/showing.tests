@@ -33,3 +33,54 @@ test "show doesn't guess which tree is meant" with scenarios {
       == usage_error("--tree: expected nothing more, but found `x`")
   })
 }
+
+test "show fills in each use's arguments by position, and makes a condition's grouping plain"
+    with scenarios {
+  point = `
+    tree point(near: End, far: End) {
+      use send(far, near)
+      use send(near, keeper)
+    }
+    `
+  send = `
+    kind End = keeper | bowler
+    fact ready(end: End)  fact tired  fact urgent
+    action relay(from: End, to: End)
+    tree send(near: End, far: End) {
+      wait until urgent or not tired and (ready(far))
+      do relay(near, far)
+    }
+    `
+  with_files([("point.bt", point), ("shared.bt", send)], () => {
+    expect run_command("show point.bt shared.bt --tree 'point(keeper,bowler)'") == CommandResult {
+      stdout: """
+        point.bt:1   tree point(keeper, bowler)
+        point.bt:2     use send(bowler, keeper)
+        shared.bt:5      wait until urgent or (not tired and ready(keeper))
+        shared.bt:6      do relay(bowler, keeper)
+        point.bt:3     use send(keeper, keeper)
+        shared.bt:5      wait until urgent or (not tired and ready(keeper))
+        shared.bt:6      do relay(keeper, keeper)
+
+        """,
+    }
+  })
+}
+
+test "of two unused trees in one file, neither is chosen" with scenarios {
+  trees = `
+    action dive
+    tree slip { do dive }
+    tree gully { do dive }
+    `
+  with_files([("f.bt", trees)], () => {
+    expect run_command("show f.bt")
+      == usage_error("choose a tree with --tree, such as one of slip, gully")
+  })
+}
+
+test "a `#` in --tree begins a comment" with scenarios {
+  with_files([("f.bt", `tree t { }  tree t2 { }`)], () => {
+    expect run_command("show f.bt --tree 't#2'") == CommandResult { stdout: "f.bt:1  tree t\n" }
+  })
+}

@@ -270,3 +270,36 @@ test "the steps in a summary's heading have no commas" with scenarios {
       """,
   )
 }
+
+test "a run is listed even if it neither starts nor ends in the range" with scenarios {
+  trees = `
+    action chase  action pick_up  action throw  action walk_in
+    tree cover {
+      do chase
+      do pick_up
+      do throw
+      do walk_in
+    }
+    `
+  steps = `
+    step
+    step chase succeeds
+    step
+    step pick_up succeeds
+    `
+  expect_run(
+    trees,
+    steps,
+    "--summary --steps 3",
+    """
+      Summary of step 3
+        f.bt:2  tree cover    1-4 still running
+        f.bt:3    do chase
+        f.bt:4    do pick_up  2-4 succeeded
+        f.bt:5    do throw
+      ! f.bt:6    do walk_in  unvisited
+      Unvisited: 1 of 5 lines
+
+      """,
+  )
+}
