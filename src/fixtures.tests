@@ -1,11 +1,11 @@
 // Helpers that several modules' tests share.
 import ./expand
 import ./library { Library }
-import ./source { Source }
+import ./source { Refusal, Source }
 import ./tree { Tree }
 
 const vocabulary = """
-  kind End = keeper | bowler
+  kind End = keeper | bowler  kind Pace = jog | sprint
   fact catch_on  fact ball_coming  fact ready(end: End)
   action dive  action chase  action pick_up  action walk_in  action throw(end: End)
   action relay(from: End, to: End)
@@ -21,4 +21,10 @@ pub fn library_of(trees: Str) -> Library {
 pub fn tree_of(trees: Str) -> Tree {
   loaded = library_of(trees)
   expand.expand(loaded, loaded.root(none))
+}
+
+// Lists the mistakes for which `read_input` refuses its input, as the command prints them.
+pub fn mistakes_from<T>(read_input: fn() -> T fails Refusal) -> List<Text> {
+  _ = read_input() catch refusal { return refusal.problems.map(problem => problem.describe()) }
+  []
 }

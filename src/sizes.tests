@@ -1,12 +1,12 @@
 import random
+import ./fixtures { mistakes_from }
 import ./library
 import ./source { Source }
 
 // The files are named 0.bt, 1.bt and so on.
-fn mistakes_in(texts: [Text]) -> List<Text> {
+fn file_mistakes(texts: [Text]) -> List<Text> {
   sources = List.filled_by(texts.size, at => Source { name: "{at}.bt", text: texts[at] })
-  _ = library.load(sources) catch refusal { return refusal.problems.map(one => one.describe()) }
-  []
+  mistakes_from(() => library.load(sources))
 }
 
 // Declares `d1` to `d6`, which have 10 to 1,000,000 lines.
@@ -25,13 +25,14 @@ fn too_large(place: Str, name: Str) -> Text {
 }
 
 test "a tree may have exactly 1,000,000 lines, and no more" {
-  expect mistakes_in([powers_of_ten()]).is_empty()
-  expect mistakes_in([powers_of_ten() + `tree over { use d6 }`]) == [too_large("0.bt:8:6", "over")]
+  expect file_mistakes([powers_of_ten()]).is_empty()
+  expect file_mistakes([powers_of_ten() + `tree over { use d6 }`])
+    == [too_large("0.bt:8:6", "over")]
 }
 
 test "a tree is too large even if it has parameters, or its use could never run" {
   trees = `tree over(x: K) { choice { when on and not on { use d6 } } }  kind K = k  fact on`
-  expect mistakes_in([powers_of_ten(), trees]) == [too_large("1.bt:1:6", "over")]
+  expect file_mistakes([powers_of_ten(), trees]) == [too_large("1.bt:1:6", "over")]
 }
 
 test "sizes are only reported when there's no other mistake" {
@@ -42,7 +43,7 @@ test "sizes are only reported when there's no other mistake" {
     (`tree over { }`, "2.bt:1:6: `over` is already declared at 1.bt:1"),
     (`tree a`, "2.bt:1:7: expected `\{`, but found the end of the file"),
   )
-  expect mistakes_in([powers_of_ten(), `tree over { use d6 }`, other]) == [report]
+  expect file_mistakes([powers_of_ten(), `tree over { use d6 }`, other]) == [report]
 }
 
 type Drawn { name: Text, body: Text, lines: Int, uses_too_large: Bool }
@@ -79,5 +80,5 @@ test "just the trees that are too large, and use none that is, are reported in o
     }
   }
 
-  expect mistakes_in(texts) == expected
+  expect file_mistakes(texts) == expected
 }

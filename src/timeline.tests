@@ -1,11 +1,8 @@
-import ./fixtures { library_of }
+import ./fixtures { library_of, mistakes_from }
 
 fn parsed(text: Str) -> List<Step> { parse(Source { name: "t", text }, library_of("")) }
 
-fn mistakes_in(text: Str) -> List<Text> {
-  _ = parsed(text) catch refusal { return refusal.problems.map(problem => problem.describe()) }
-  []
-}
+fn timeline_mistakes(text: Str) -> List<Text> { mistakes_from(() => parsed(text)) }
 
 test "each step holds what's written under it" {
   text = """
@@ -49,44 +46,48 @@ test "whatever a title holds, only a comment that's set apart from it can hide a
         expect parsed(line) == [Step { title: inside }]
       (inside, some(rest)) => {
         column = 1 + "step \"{inside}\"".char_count() + rest.size - rest.trim_start().size
-        expect mistakes_in(line) is [mistake] and mistake.starts_with("t:1:{column}: ")
+        expect timeline_mistakes(line) is [mistake] and mistake.starts_with("t:1:{column}: ")
       }
     }
   }
 }
 
 test "names and arguments are checked as they are in a tree" {
-  expect mistakes_in("step\nchase is true\ncatch_on fails\nthrow(umpire) fails\nready is true") == [
-    "t:2:1: `chase` is an action, not a fact",
-    "t:3:1: `catch_on` is a fact, not an action",
-    "t:4:7: `umpire` isn't a value of End, which has keeper, bowler",
-    "t:5:1: `ready` takes 1 argument, but is given 0",
-  ]
+  expect timeline_mistakes(
+    "step\nchase is true\ncatch_on fails\nthrow(umpire) fails\nready is true"
+  )
+    == [
+      "t:2:1: `chase` is an action, not a fact",
+      "t:3:1: `catch_on` is a fact, not an action",
+      "t:4:7: `umpire` isn't a value of End, which has keeper, bowler",
+      "t:5:1: `ready` takes 1 argument, but is given 0",
+    ]
 }
 
 test "a step can't contradict itself" {
-  expect mistakes_in("step\ndive succeeds\ndive fails")
+  expect timeline_mistakes("step\ndive succeeds\ndive fails")
     == ["t:3:1: `dive` is given twice in this step"]
-  expect mistakes_in("step\ncatch_on is true\ncatch_on is false")
+  expect timeline_mistakes("step\ncatch_on is true\ncatch_on is false")
     == ["t:3:1: `catch_on` is given twice in this step"]
 }
 
 test "a right entry isn't blamed for repeating a wrong one" {
-  expect mistakes_in("step\ncatch_on fails\ncatch_on is true")
+  expect timeline_mistakes("step\ncatch_on fails\ncatch_on is true")
     == ["t:2:1: `catch_on` is a fact, not an action"]
-  expect mistakes_in("step\ndive is true\ndive fails") == ["t:2:1: `dive` is an action, not a fact"]
+  expect timeline_mistakes("step\ndive is true\ndive fails")
+    == ["t:2:1: `dive` is an action, not a fact"]
 }
 
 test "a mistake of syntax is refused" {
-  expect mistakes_in("") == ["t:1:1: expected `step`, but found the end of the file"]
-  expect mistakes_in("dive fails") == ["t:1:1: expected `step`, but found `dive`"]
+  expect timeline_mistakes("") == ["t:1:1: expected `step`, but found the end of the file"]
+  expect timeline_mistakes("dive fails") == ["t:1:1: expected `step`, but found `dive`"]
   for line_end in ["\n", "\r\n", "\r"] {
-    expect mistakes_in("step \"Edged{line_end}step \"")
+    expect timeline_mistakes("step \"Edged{line_end}step \"")
       == ["t:1:6: this quote isn't closed on its line"]
   }
 
-  expect mistakes_in("step catch_on is on")
+  expect timeline_mistakes("step catch_on is on")
     == ["t:1:18: expected `true` or `false`, but found `on`"]
-  expect mistakes_in("step dive ends")
+  expect timeline_mistakes("step dive ends")
     == ["t:1:11: expected `is`, `succeeds` or `fails`, but found `ends`"]
 }

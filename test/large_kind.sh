@@ -11,7 +11,7 @@ echo ' fact f(k: K)  action go(k: K)  tree shared(k: K) { }  tree t { wait until
 repeat() { awk -v line="$1" 'BEGIN { for (i = 0; i < 100000; i++) print line }'; }
 
 # Repeats the statement $2 in a tree and the entry $3 in a timeline, and expects the exit code $1.
-expect_exit() {
+run_repeated() {
   { echo 'tree long(k: K) {'; repeat "$2"; echo '}'; } > long.bt
   repeat "step $3" > timeline
   code=0
@@ -25,12 +25,12 @@ expect_lines() {
 }
 
 is_accepted() {
-  expect_exit 0 "$@"
+  run_repeated 0 "$@"
   expect_lines 1 '^Unvisited: 0 of 2 lines$'
 }
 
 is_refused() {
-  expect_exit 1 "$@"
+  run_repeated 1 "$@"
   expect_lines 100000 ' v48, v49 and 99,950 more$'
 }
 
