@@ -2,28 +2,28 @@
 part of expand
 
 // A statement that has yet to be copied, with the arguments of the one use that it belongs to.
-spec data Due { statement: Statement, scope: Scope, depth: Int }
+spec data Pending { statement: Statement, scope: Scope, depth: Int }
 
 // What's left to copy once `count` statements have been. Copying a `use` puts the whole body of its
 // tree next, whatever other uses of that tree have done.
-spec fn due_after(library: Library, root: Call, count: Int) -> [Due] {
+spec fn pending_after(library: Library, root: Call, count: Int) -> [Pending] {
   decreases count
 
   if count <= 0 { return brought_in(library, root, Scope(), 0) }
-  due = due_after(library, root, count - 1)
-  next = due.first() else return []
-  :use(call) = next.statement.form else return due[1..]
-  brought_in(library, call, next.scope, next.depth) + due[1..]
+  pending = pending_after(library, root, count - 1)
+  next = pending.first() else return []
+  :use(call) = next.statement.form else return pending[1..]
+  brought_in(library, call, next.scope, next.depth) + pending[1..]
 }
 
 // A tree's body goes below the line that uses it, and sees that line's arguments and no others.
-spec fn brought_in(library: Library, call: Call, outer: Scope, depth: Int) -> [Due] {
+spec fn brought_in(library: Library, call: Call, outer: Scope, depth: Int) -> [Pending] {
   scope = by_position(parameters_of(library, call.name.text), values_in(call, outer))
-  all_due(statements_of(library, call.name.text), scope, depth)
+  all_pending(statements_of(library, call.name.text), scope, depth)
 }
 
-spec fn all_due(statements: [Statement], scope: Scope, depth: Int) -> [Due] {
-  statements.map(statement => Due { statement, scope, depth: depth + statement.depth })
+spec fn all_pending(statements: [Statement], scope: Scope, depth: Int) -> [Pending] {
+  statements.map(statement => Pending { statement, scope, depth: depth + statement.depth })
 }
 
 spec fn by_position(parameters: [Parameter], values: [Text]) -> Scope {
@@ -41,10 +41,10 @@ spec fn statements_of(library: Library, name: Text) -> [Statement] {
   if declaration.meaning is :tree(body) { body } else { [] }
 }
 
-spec fn is_copy(line: Line, due: Due) -> Bool {
-  plays(line.role, due.statement.form, due.scope)
-    and line.place == due.statement.place
-    and line.depth == due.depth
+spec fn is_copy(line: Line, pending: Pending) -> Bool {
+  plays(line.role, pending.statement.form, pending.scope)
+    and line.place == pending.statement.place
+    and line.depth == pending.depth
 }
 
 // The role does what the statement says, with the arguments that `scope` gives it.
@@ -62,40 +62,40 @@ spec fn plays(role: Role, form: Form, scope: Scope) -> Bool {
 }
 
 // What the uses that `expand` has begun have left to copy, from the innermost out.
-spec fn left_of(library: Library, uses: [Use]) -> [Due] {
+spec fn left_of(library: Library, uses: [Use]) -> [Pending] {
   last = uses.last() else return []
   rest_of(library, last) + left_of(library, uses[..uses.size - 1])
 }
 
-spec fn rest_of(library: Library, begun: Use) -> [Due] {
+spec fn rest_of(library: Library, begun: Use) -> [Pending] {
   body = statements_of(library, begun.tree_name)
   if not 0 <= begun.copied <= body.size { return [] }
-  all_due(body[begun.copied..], SpecMap.of(begun.bindings), begun.depth)
+  all_pending(body[begun.copied..], SpecMap.of(begun.bindings), begun.depth)
 }
 
-// How many lines the statements that are due will expand to.
-spec fn lines_in(due: [Due], counts: LineCounts) -> Int {
-  due.sum(one => sizes.lines_for(one.statement, counts))
+// How many lines the pending statements will expand to.
+spec fn lines_in(pending: [Pending], counts: LineCounts) -> Int {
+  pending.sum(one => sizes.lines_for(one.statement, counts))
 }
 
-spec fn are_counted(due: [Due], counts: LineCounts) -> Bool {
-  every one in due { sizes.is_counted(one.statement, counts) }
+spec fn are_counted(pending: [Pending], counts: LineCounts) -> Bool {
+  every one in pending { sizes.is_counted(one.statement, counts) }
 }
 
-// The root's line, those that have been copied and those that are due add up to the root's count.
+// The root's line, the copied lines and the pending ones add up to the root's count.
 proof fn lines_add_up(library: Library, root: Call, copied: Int) {
   require library.line_counts.has(root.name.text) and copied >= 0
-  require copied == 0 or not due_after(library, root, copied - 1).is_empty()
-  claim are_counted(due_after(library, root, copied), library.line_counts)
-  claim 1 + copied + lines_in(due_after(library, root, copied), library.line_counts)
+  require copied == 0 or not pending_after(library, root, copied - 1).is_empty()
+  claim are_counted(pending_after(library, root, copied), library.line_counts)
+  claim 1 + copied + lines_in(pending_after(library, root, copied), library.line_counts)
     == library.line_counts[root.name.text]
   decreases copied
 
   if copied == 0 {
-    body_adds_up(library, root, Scope(), 0)  // At first, the root's whole body is due.
+    body_adds_up(library, root, Scope(), 0)  // At first, the root's whole body is pending.
   } else {
     lines_add_up(library, root, copied - 1)
-    next = due_after(library, root, copied - 1)[0]
+    next = pending_after(library, root, copied - 1)[0]
     if next.statement.form is :use(call) { body_adds_up(library, call, next.scope, next.depth) }
   }
 }

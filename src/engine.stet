@@ -173,11 +173,13 @@ pub fn advance(
     }
   }
 
-  claim every at, event in result.events { keeps_order(tree, result.events.get(at - 1), event) }
+  claim every at, event in result.events {
+    keeps_sequence_order(tree, result.events.get(at - 1), event)
+  }
 
   // A choice tries its branches in order, apart from the one start with which a branch takes over.
   claim every at, event in result.events {
-    keeps_priority(tree, result.events.get(at - 1), event)
+    keeps_choice_order(tree, result.events.get(at - 1), event)
       or (running is some(leaf)
         and takes_over(tree, world, held_back, starts, event.node, leaf)
         and result.events.find_where(one => one.change is :started) == at)
@@ -340,7 +342,7 @@ fn leave(tree: Tree, world: World, due: Int, first: Event) -> Turn {
   proved require tree.nodes[due].line.role is :only_while(_) | :within(_)
   claim ends_outward(tree, due, result.events)
   claim every at in 1..result.events.size {
-    keeps_order(tree, result.events[at - 1], result.events[at])
+    keeps_sequence_order(tree, result.events[at - 1], result.events[at])
   }
 
   var events = List<Event>(), last = first
@@ -391,8 +393,8 @@ fn natural_end(tree: Tree, world: World, leaf: Int) -> Change? {
 spec fn leads_to(tree: Tree, world: World, event: Event, next: Event) -> Bool {
   not is_cut_short(next)
     and may_come_next(tree, leaf_started_by(tree, event), next)
-    and keeps_order(tree, event, next)
-    and keeps_priority(tree, event, next)
+    and keeps_sequence_order(tree, event, next)
+    and keeps_choice_order(tree, event, next)
     and obeys_condition(tree, world, next)
     and (next.change is :started or not is_action(tree, next.node))
     and not (is_try(next) and is_root(tree, next.node))

@@ -16,12 +16,13 @@ type Use { tree_name: Text, copied: Int = 0, bindings: Bindings, depth: Int }
 pub fn expand(library: Library, root: Call) -> Tree {
   require library.line_counts.has(root.name.text)
 
-  // Below the root, each line is a copy of the statement that's due, and none is left over.
+  // Below the root, each line is a copy of the first pending statement, and none is left over.
   claim every at in 1..result.nodes.size {
-    due_after(library, root, at - 1).first() is some(due) and is_copy(result.nodes[at].line, due)
+    pending_after(library, root, at - 1).first() is some(pending)
+      and is_copy(result.nodes[at].line, pending)
   }
 
-  claim due_after(library, root, result.nodes.size - 1).is_empty()
+  claim pending_after(library, root, result.nodes.size - 1).is_empty()
 
   // The root runs its children in order, and every other line is inside it.
   claim result.nodes[0].line.role is :in_order and result.nodes[0].end == result.nodes.size
@@ -39,11 +40,11 @@ pub fn expand(library: Library, root: Call) -> Tree {
   while edit unfinished.last() is some(current) {
     invariant lines.size > 0 and lines[0].role is :in_order and lines[0].depth == 0
     invariant every begun in unfinished { begun.copied >= 0 and begun.depth >= 0 }
-    invariant identical(left_of(library, unfinished), due_after(library, root, lines.size - 1))
+    invariant identical(left_of(library, unfinished), pending_after(library, root, lines.size - 1))
     invariant every at in 1..lines.size {
       lines[at].depth > 0
-        and due_after(library, root, at - 1).first() is some(due)
-        and is_copy(lines[at], due)
+        and pending_after(library, root, at - 1).first() is some(pending)
+        and is_copy(lines[at], pending)
     }
 
     statement = body_of(library, current.tree_name).get(current.copied) else {

@@ -11,7 +11,7 @@ import ./tokens { Call, Name, Tokens }
 // Only `load` makes one, so nothing can run files that haven't passed the checks.
 pub type Library {
   pub readonly declarations: Map<Text, Declaration> = Map(),
-  values: Set<Text> = Set(),  // of every kind
+  value_names: Set<Text> = Set(),  // of every kind
   pub readonly line_counts: LineCounts = Map(),
 }
   claim every name, declaration in @declarations { declaration.name.text == name }
@@ -96,7 +96,9 @@ fn checked(declarations: [Declaration]) -> Library {
 fn Library.declare(edit self, declaration: Declaration) {
   if @declarations.has(declaration.name.text) { return }  // `repeated` reports it.
   @declarations[declaration.name.text] = declaration
-  if declaration.meaning is :kind(values) { @values.extend(values.names.map(value => value.text)) }
+  if declaration.meaning is :kind(values) {
+    @value_names.extend(values.names.map(value => value.text))
+  }
 }
 
 fn repeated(names: [Name]) -> List<Problem> {
@@ -124,7 +126,7 @@ fn Library.check_declaration(self, declaration: Declaration) -> List<Problem> {
   var problems = repeated(declaration.parameters.map(parameter => parameter.name))
   for parameter in declaration.parameters {
     if @check_name(parameter.kind, :kind) is some(problem) { problems.push(problem) }
-    if @values.has(parameter.name.text) {
+    if @value_names.has(parameter.name.text) {
       problems.push(parameter.name.problem("is a value, so it can't also name a parameter"))
     }
   }

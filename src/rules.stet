@@ -100,8 +100,8 @@ spec fn has_latest_starts(
 }
 
 // No node before `node` is a branch that outranks the leaf, or a block that's due. Of all such
-// nodes, the first in the tree is the outermost and the highest, so it has priority.
-spec fn has_priority(
+// nodes, the first in the tree is the outermost and the highest, so it overrules the rest.
+spec fn is_clear_before(
   tree: Tree,
   world: World,
   held_back: Set<Int>,
@@ -124,7 +124,7 @@ spec fn takes_over(
   leaf: Int,
 ) -> Bool {
   outranks(tree, world, held_back, branch, leaf)
-    and has_priority(tree, world, held_back, starts, branch, leaf)
+    and is_clear_before(tree, world, held_back, starts, branch, leaf)
 }
 
 spec fn has_to_end(
@@ -136,7 +136,7 @@ spec fn has_to_end(
   leaf: Int,
 ) -> Bool {
   is_due(tree, world, starts, block, leaf)
-    and has_priority(tree, world, held_back, starts, block, leaf)
+    and is_clear_before(tree, world, held_back, starts, block, leaf)
 }
 
 spec fn is_undisturbed(
@@ -146,7 +146,7 @@ spec fn is_undisturbed(
   starts: Starts,
   leaf: Int,
 ) -> Bool {
-  has_priority(tree, world, held_back, starts, leaf, leaf)
+  is_clear_before(tree, world, held_back, starts, leaf, leaf)
 }
 
 // The block `due` ends. After the first event, nothing happens in it but endings that pass outward.
@@ -261,7 +261,7 @@ spec fn next_child(tree: Tree, sequence: Int, event: Event) -> Int? {
 
 // A sequence's child is only tried in its turn. The sequence only succeeds after its last child,
 // and only fails straight after one of them.
-spec fn keeps_order(tree: Tree, previous: Event?, event: Event) -> Bool {
+spec fn keeps_sequence_order(tree: Tree, previous: Event?, event: Event) -> Bool {
   if not 0 <= event.node < tree.nodes.size { return false }
   node = tree.nodes[event.node]
   if is_try(event) and node.parent is some(sequence) and is_sequence(tree, sequence) {
@@ -307,7 +307,7 @@ spec fn next_branch(tree: Tree, choice: Int, event: Event) -> Int? {
 
 // A choice's branch is only tried in its turn. The choice only fails after its last branch, and
 // only succeeds straight after one of them.
-spec fn keeps_priority(tree: Tree, previous: Event?, event: Event) -> Bool {
+spec fn keeps_choice_order(tree: Tree, previous: Event?, event: Event) -> Bool {
   if not 0 <= event.node < tree.nodes.size { return false }
   node = tree.nodes[event.node]
   if is_try(event) and node.parent is some(choice) and is_choice(tree, choice) {
