@@ -17,10 +17,10 @@ pub fn parse(source: Source, library: Library) -> List<Step> {
   var tokens = Tokens.new(source), steps = List<Step>(), problems = List<Problem>()
   {
     tokens.expect_word("step")
-    steps.push(Step { title: tokens.quoted() })
+    steps.push(Step { title: tokens.title() })
     while not tokens.is_at_end() {
       if tokens.eat_word("step") {
-        steps.push(Step { title: tokens.quoted() })
+        steps.push(Step { title: tokens.title() })
       } else {
         problems += parse_entry(edit tokens, library, edit steps[steps.size - 1])
       }

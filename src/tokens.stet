@@ -3,7 +3,7 @@ import scan
 import ./source { Place, Problem, Source }
 
 const word_bytes = ascii_set_where(c => c is 'a'..='z' | 'A'..='Z' | '0'..='9' | '_')
-const number_bytes = ascii_set_where(c => c is '!'..='~' and c is not '#' | '{' | '}')
+const visible_but_hash_or_brace = ascii_set_where(c => c is '!'..='~' and c is not '#' | '{' | '}')
 const quote_or_line_end = ascii_set("\"\n\r")
 
 const keywords: List<Text> = [
@@ -45,6 +45,11 @@ pub fn Tokens.is_at_end(edit self) -> Bool {
 // Returns where the next token starts.
 pub fn Tokens.place(edit self) -> Place {
   @skip_gap()
+  @scanner_place()
+}
+
+// Returns the place of the very next character, even if it begins a gap.
+fn Tokens.scanner_place(edit self) -> Place {
   var is_after_cr = false
   for c in @scanner.text_since(@counted_offset).chars {
     match c {
@@ -118,7 +123,7 @@ pub fn Tokens.number(edit self, low: Int, high: Int) -> Int {
 
   place = @place()
   wanted = "a number from {low} to {high}"
-  written: Text = @scanner.eat_while(number_bytes)
+  written: Text = @scanner.eat_while(visible_but_hash_or_brace)
   if written.is_empty() or @scanner.peek_byte() is some(128..=255) {
     fail Problem { ..@expected(wanted), place }
   }
@@ -127,8 +132,9 @@ pub fn Tokens.number(edit self, low: Int, high: Int) -> Int {
   fail Problem { place, message: "expected {wanted}, but found `{written}`" }
 }
 
-// Reads a title between double quotes on one line, if a quote comes next.
-pub fn Tokens.quoted(edit self) -> Text? {
+// Reads a step's title, if a quote comes next. It ends at the next quote, which has to be on the
+// same line, and can't be followed directly by a `#`.
+pub fn Tokens.title(edit self) -> Text? {
   place = @place()
   if not @eat("\"") { return none }
   text: Text = @scanner.eat_until_one_of(quote_or_line_end)
@@ -139,7 +145,7 @@ pub fn Tokens.quoted(edit self) -> Text? {
   // In `"Ball "#2" is hit"`, taking the `#` for a comment would hide the rest of the line.
   if @scanner.peek_byte() == '#' {
     fail Problem {
-      place: Place { ..place, column: place.column + text.char_count() + 2 },
+      place: @scanner_place(),
       message: "a title can't hold a quote, and a comment needs a space before it here",
     }
   }
