@@ -3,7 +3,7 @@ import printf
 import ./engine { Change, Event, Fielder }
 import ./history { History, Visit }
 import ./ignored { Tally }
-import ./step_range { StepRange }
+import ./step_range { StepRange, spell_span }
 import ./timeline { Outcome, Step }
 import ./tree { Tree }
 
@@ -140,10 +140,6 @@ fn describe_extent(range: StepRange?, step_count: Int) -> Text {
 }
 
 fn describe_visit(visit: Visit, step_count: Int) -> Text {
-  ending = visit.ending else return "{describe_steps(visit.first_step, step_count)} still running"
-  "{describe_steps(visit.first_step, ending.step)} {describe_change(ending.change)}"
-}
-
-fn describe_steps(first: Int, last: Int) -> Text {
-  if first == last { "{first}" } else { "{first}-{last}" }
+  ending = visit.ending else return "{spell_span(visit.first_step, step_count)} still running"
+  "{spell_span(visit.first_step, ending.step)} {describe_change(ending.change)}"
 }

@@ -4,10 +4,12 @@
 pub type StepRange { pub readonly first: Int, pub readonly last: Int }
   claim 1 <= @first <= @last
 
+pub fn spell_span(first: Int, last: Int) -> Text {
+  if first == last { "{first}" } else { "{first}-{last}" }
+}
+
 pub StepRange is Shown {
-  fn text(self) -> Text {
-    if @first == @last { "{@first}" } else { "{@first}-{@last}" }
-  }
+  fn text(self) -> Text { spell_span(@first, @last) }
 }
 
 pub StepRange is FromText {
