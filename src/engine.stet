@@ -580,11 +580,6 @@ pub fn Fielder.take_step(edit self, tree: Tree, step: timeline.Step) -> List<Eve
 
   claim @world.outcomes == step.outcomes
 
-  // An outcome is ignored unless its action was running when the step began.
-  claim every action, _ in step.outcomes {
-    was_ignored(tree, result, action) == not is_doing(tree, old @running, action)
-  }
-
   // It goes on from where the last step left it, so all that `advance` claims is true of the step.
   claim advance(tree, old @running, old @held_back, old @starts, @world)
     == Turn { events: result, running: @running }
@@ -623,12 +618,4 @@ pub fn Fielder.take_step(edit self, tree: Tree, step: timeline.Step) -> List<Eve
   note_starts(edit @starts, tree, @world.step, turn.events)
   @running = turn.running
   turn.events
-}
-
-// Says whether a step ignored the outcome that it gave to an action. An outcome that's used is
-// always the step's first event.
-pub fn was_ignored(tree: Tree, events: [Event], action: Str) -> Bool {
-  first = events.first() else return true
-  :action(ended) = tree.nodes[first.node].line.role else return true
-  ended != action or first.change is not :succeeded | :failed
 }

@@ -61,6 +61,12 @@ fn show(files: [cli.File], options: Show) {
   io.with_stdout(print => Listing.of(tree).print_plain(print))
 }
 
+// A step that's printed lists its own ignored outcomes, and the summary counts those of any other.
+fn is_printed(step_number: Int, range: StepRange?, is_summary_only: Bool) -> Bool {
+  if is_summary_only { return false }
+  range?.has(step_number) else true
+}
+
 fn run(files: [cli.File], options: Run) {
   loaded = load(files)
   root = loaded.root(options.tree)
@@ -71,16 +77,16 @@ fn run(files: [cli.File], options: Run) {
   var fielder = Fielder.new(), history = History.new(tree.nodes.size), not_shown = Tally.new()
   io.with_stdout(print => {
     for at, step in steps {
+      number = at + 1
       events = fielder.take_step(tree, step)
       history.record(events)
-      if options.summary or (range is some(wanted) and not wanted.has(at + 1)) {
-        not_shown.add_step(tree, at + 1, step, events)
-        continue
+      if is_printed(number, range, is_summary_only: options.summary) {
+        print(report.step_heading(tree, number, step, events))
+        listing.print_step(tree, events, fielder, print)
+        print("\n")
+      } else {
+        not_shown.add_step(tree, number, step, events)
       }
-
-      print(report.step_heading(tree, at + 1, step, events))
-      listing.print_step(tree, events, fielder, print)
-      print("\n")
     }
 
     listing.print_summary(history, range, not_shown, print)

@@ -2,7 +2,7 @@
 import printf
 import ./engine { Change, Event, Fielder }
 import ./history { History, Visit }
-import ./ignored { Tally }
+import ./ignored { Tally, sift }
 import ./step_range { StepRange, spell_span }
 import ./timeline { Outcome, Step }
 import ./tree { Tree }
@@ -64,10 +64,13 @@ pub fn step_heading(tree: Tree, number: Int, step: Step, events: [Event]) -> Tex
   }
 
   var given = step.facts.map((fact, is_true) => "{fact} is {is_true}"), ignored = List<Text>()
-  for action, outcome in step.outcomes {
-    edit list = if engine.was_ignored(tree, events, action) { ignored } else { given }
-    list.push(describe_outcome(action, outcome))
-  }
+  sift(
+    tree,
+    step,
+    events,
+    on_used: (action, outcome) => given.push(describe_outcome(action, outcome)),
+    on_ignored: (action, outcome) => ignored.push(describe_outcome(action, outcome)),
+  )
 
   var heading = "Step {number}"
   if step.title is some(title) { heading += ": {printf.replace_control_chars(title)}" }

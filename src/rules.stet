@@ -210,13 +210,6 @@ spec fn is_action(tree: Tree, at: Int) -> Bool {
   0 <= at < tree.nodes.size and tree.nodes[at].line.role is :action(_)
 }
 
-spec fn is_doing(tree: Tree, running: Int?, action: Text) -> Bool {
-  running is some(leaf)
-    and is_action(tree, leaf)
-    and tree.nodes[leaf].line.role is :action(doing)
-    and doing == action
-}
-
 spec fn is_leaf(tree: Tree, at: Int) -> Bool {
   0 <= at < tree.nodes.size and tree.nodes[at].is_leaf()
 }
