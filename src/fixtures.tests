@@ -1,6 +1,7 @@
 // Helpers that several modules' tests share.
 import ./expand
 import ./library { Library }
+import ./roots
 import ./source { Refusal, Source }
 import ./tree { Tree }
 
@@ -20,7 +21,7 @@ pub fn library_of(trees: Str) -> Library {
 
 pub fn tree_of(trees: Str) -> Tree {
   loaded = library_of(trees)
-  expand.expand(loaded, loaded.root(none))
+  expand.expand(loaded, roots.choose(loaded, none))
 }
 
 // Lists the mistakes for which `read_input` refuses its input, as the command prints them.

@@ -6,7 +6,7 @@ import ./conditions
 import ./sizes { LineCounts }
 import ./source { Problem, Refusal, Source }
 import ./syntax { Declaration, Meaning, Parameter, Statement }
-import ./tokens { Call, Name, Tokens }
+import ./tokens { Call, Name }
 
 // Only `load` makes one, so nothing can run files that haven't passed the checks.
 pub type Library {
@@ -217,7 +217,7 @@ fn Library.cycle_problem(self, names: [Text]) -> Problem {
 }
 
 // Lists a pair of names for each `use` of a declared tree: the user, and the tree that's used.
-fn Library.tree_uses(self) -> List<(Text, Text)> {
+pub fn Library.tree_uses(self) -> List<(Text, Text)> {
   var pairs = List<(Text, Text)>()
   for user, declaration in @declarations {
     :tree(body) = declaration.meaning else continue
@@ -237,49 +237,4 @@ pub fn Library.declaration(self, name: Str) -> read Declaration {
 
 pub fn Library.count(self, category: Category) -> Int {
   @declarations.count((_, declaration) => category_of(declaration.meaning) == category)
-}
-
-// Why the tree to follow couldn't be chosen.
-pub data NoRoot { message: Text }
-
-// Chooses the tree to follow: the one that's asked for, as in "return_ball(keeper)", or else the
-// only one that has no parameters and that no other tree uses.
-pub fn Library.root(self, asked_for: Str?) -> Call {
-  // However it's chosen, it's a declared tree with the right arguments.
-  claim if succeeds and has_known_kinds(@declarations) {
-    is_right_call(@declarations, result, :tree, [])
-  }
-
-  // A wrong --tree is refused, and no other tree is put in its place.
-  claim if succeeds and asked_for is some(text) { Library.parse_root(_, text) returned result }
-
-  if asked_for is some(text) {
-    return @parse_root(text) catch problem { fail NoRoot { message: "--tree: {problem.message}" } }
-  }
-
-  used = Set.of(@tree_uses().map(((_, name)) => name))
-  candidates = @declarations.values().filter(one => {
-    one.meaning is :tree(_) and one.parameters.is_empty() and not used.has(one.name.text)
-  })
-
-  if candidates is [only] { return Call { name: only.name, arguments: [] } }
-  if candidates.is_empty() {
-    fail NoRoot { message: "there's no top-level tree without parameters, so name one with --tree" }
-  }
-
-  names = candidates.map(one => one.name.text).join(", ")
-  fail NoRoot { message: "choose a tree with --tree, such as one of {names}" }
-}
-
-fn Library.parse_root(self, text: Str) -> Call {
-  claim if succeeds and has_known_kinds(@declarations) {
-    is_right_call(@declarations, result, :tree, [])
-  }
-
-  option = Source { name: "--tree", text }
-  var input = Tokens.new(option)
-  call = input.call("a tree")
-  if not input.is_at_end() { fail input.expected("nothing more") }
-  if @check_call(call, :tree).first() is some(problem) { fail problem }
-  call
 }

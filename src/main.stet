@@ -6,8 +6,9 @@ import ./engine { Fielder }
 import ./expand
 import ./history { History }
 import ./ignored { Tally }
-import ./library { Library, NoRoot }
+import ./library { Library }
 import ./report { Listing }
+import ./roots { NoRoot }
 import ./source { Refusal, Source }
 import ./step_range { PastTheEnd, StepRange }
 import ./timeline
@@ -57,7 +58,7 @@ fn check(files: [cli.File]) {
 
 fn show(files: [cli.File], options: Show) {
   loaded = load(files)
-  tree = expand.expand(loaded, loaded.root(options.tree))
+  tree = expand.expand(loaded, roots.choose(loaded, options.tree))
   io.with_stdout(print => Listing.of(tree).print_plain(print))
 }
 
@@ -69,7 +70,7 @@ fn is_printed(step_number: Int, range: StepRange?, is_summary_only: Bool) -> Boo
 
 fn run(files: [cli.File], options: Run) {
   loaded = load(files)
-  root = loaded.root(options.tree)
+  root = roots.choose(loaded, options.tree)
   steps = timeline.parse(read_source(options.timeline), loaded)
   range = options.steps?.fitted_to(steps.size)
   tree = expand.expand(loaded, root)

@@ -1,7 +1,7 @@
 // The terms in which the library states its claims. None of this is built into the program.
 part of library
 
-type Declarations = Map<Text, Declaration>
+pub type Declarations = Map<Text, Declaration>
 
 spec fn are_distinct(names: [Name]) -> Bool {
   every at, name in names {
@@ -41,7 +41,7 @@ spec fn is_of_kind(all: Declarations, argument: Text, kind: Text, in_scope: [Par
 }
 
 // The name is declared as what's wanted, and has one argument of the right kind for each parameter.
-spec fn is_right_call(
+pub spec fn is_right_call(
   all: Declarations,
   call: Call,
   wanted: Category,
@@ -59,7 +59,7 @@ spec fn are_of_known_kinds(all: Declarations, parameters: [Parameter]) -> Bool {
   every parameter in parameters { is_declared_as(all, parameter.kind.text, :kind) }
 }
 
-spec fn has_known_kinds(all: Declarations) -> Bool {
+pub spec fn has_known_kinds(all: Declarations) -> Bool {
   every _, declaration in all { are_of_known_kinds(all, declaration.parameters) }
 }
 
