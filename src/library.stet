@@ -1,4 +1,5 @@
-// The declarations of all the files together, with every name and argument checked.
+// The declarations of all the files together. Every name and argument in them is checked, and no
+// tree uses itself or is too large.
 part soundness
 
 import graph
@@ -54,10 +55,11 @@ pub fn load(sources: [Source]) -> Library {
 
   if not problems.is_empty() { fail Refusal { problems } }
 
-  checked(declarations)
+  index_and_check(declarations)
 }
 
-fn checked(declarations: [Declaration]) -> Library {
+// Checks names and arguments, then cycles, and then sizes, for which it counts each tree's lines.
+fn index_and_check(declarations: [Declaration]) -> Library {
   // A library holds just what was declared, so no name has two meanings.
   claim if succeeds {
     holds_just(result.declarations, declarations)
@@ -71,6 +73,17 @@ fn checked(declarations: [Declaration]) -> Library {
     sizes.has_every_tree(result.line_counts, result.declarations)
   }
 
+  var library = index_by_name(declarations)
+  var problems = repeated(declarations.map(declaration => declaration.name))
+  problems += declarations.flat_map(declaration => library.check_declaration(declaration))
+  order = library.order_by_use() catch cycle { fail Refusal { problems: problems + [cycle] } }
+  if not problems.is_empty() { fail Refusal { problems } }
+
+  library.line_counts = sizes.count_lines(library.declarations, order)
+  library
+}
+
+fn index_by_name(declarations: [Declaration]) -> Library {
   var library = Library {}
   for at, declaration in declarations {
     invariant if are_distinct(declarations.map(one => one.name)) {
@@ -80,16 +93,6 @@ fn checked(declarations: [Declaration]) -> Library {
     library.declare(declaration)
   }
 
-  var problems = repeated(declarations.map(declaration => declaration.name))
-  problems += declarations.flat_map(declaration => library.check_declaration(declaration))
-  order = match graph.dependency_order(library.declarations.keys(), library.tree_uses()) {
-    :sorted(names) => names
-    :cycle(names) => fail Refusal { problems: problems + [library.cycle_problem(names)] }
-  }
-
-  if not problems.is_empty() { fail Refusal { problems } }
-
-  library.line_counts = sizes.count_lines(library.declarations, order)
   library
 }
 
@@ -210,6 +213,14 @@ fn Library.check_argument(self, argument: Name, kind: Str, in_scope: [Parameter]
 
   if values.has(argument.text) { return none }
   argument.problem("isn't a value of {kind}, which has {values.describe()}")
+}
+
+// Lists the declared names, with each tree after those that it uses. Fails if a tree uses itself.
+fn Library.order_by_use(self) -> List<Text> {
+  match graph.dependency_order(@declarations.keys(), @tree_uses()) {
+    :sorted(names) => names
+    :cycle(names) => fail @cycle_problem(names)
+  }
 }
 
 fn Library.cycle_problem(self, names: [Text]) -> Problem {
