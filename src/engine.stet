@@ -212,10 +212,6 @@ pub fn advance(
 // Why a fielder can't just carry on.
 type Interruption = switch(branch: Int) | due(block: Int)
 
-spec fn node_of(found: Interruption?) -> Int? {
-  if found is some(:switch(node) | :due(node)) { node } else { none }
-}
-
 // Of the choices that could switch and the blocks that are due, the outermost overrules the rest.
 fn interruption(
   tree: Tree,
@@ -386,50 +382,6 @@ fn natural_end(tree: Tree, world: World, leaf: Int) -> Change? {
     }
     :wait(condition) => if holds(condition, world.true_facts) { :succeeded } else { none }
     else => panic("only an action or a wait can be running")
-  }
-}
-
-// What `follow` keeps true of any two events in a row.
-spec fn leads_to(tree: Tree, world: World, event: Event, next: Event) -> Bool {
-  not is_cut_short(next)
-    and may_come_next(tree, leaf_started_by(tree, event), next)
-    and keeps_sequence_order(tree, event, next)
-    and keeps_choice_order(tree, event, next)
-    and obeys_condition(tree, world, next)
-    and (next.change is :started or not is_action(tree, next.node))
-    and not (is_try(next) and is_root(tree, next.node))
-}
-
-// Each branch whose condition holds, and that the fielder has got below since `from`, has failed.
-spec fn passes_only_failures(
-  tree: Tree,
-  world: World,
-  events: [Event],
-  from: Int,
-  to: Int,
-) -> Bool {
-  every branch in 0..to {
-    if is_above(tree, branch, to) and is_ready(tree, world, branch) {
-      is_above(tree, branch, from) or has_failed(events, branch)
-    }
-  }
-}
-
-// Each block around `to` was still running after `first`, or has started since.
-spec fn enters_by_starting(tree: Tree, events: [Event], first: Event, to: Int) -> Bool {
-  every block in 0..to {
-    if is_inside(tree, to, block) {
-      is_inside(tree, first.node, block) or has_started(events, block)
-    }
-  }
-}
-
-// How far down the tree the fielder has got after an event. Within `follow`, it never moves up.
-spec fn frontier(tree: Tree, event: Event) -> Int {
-  if event.change is :started or not 0 <= event.node < tree.nodes.size {
-    event.node
-  } else {
-    tree.nodes[event.node].end
   }
 }
 
