@@ -11,11 +11,19 @@ pub fn advance(
 ) -> Turn {
   require if running is some(leaf) { 0 <= leaf < tree.nodes.size and tree.nodes[leaf].is_leaf() }
 
-  // An idle tree starts from its top, and a step only stops to wait, or at the end of the tree.
+  // ---- Starting and stopping ----
+
+  // An idle tree starts from its top.
   claim if running is none and not is_ruled_out(tree, world, 0) {
     result.events.first() == Event { node: 0, change: :started }
   }
 
+  // The tree starts at no other time, so one that ends waits for the next step.
+  claim every at, event in result.events {
+    if is_try(event) and is_root(tree, event.node) { at == 0 and running is none }
+  }
+
+  // A step only stops to wait, or at the end of the tree. It always does stop.
   claim if result.running is none {
     result.events.last() is some(last) and ends_the_tree(tree, last)
   }
@@ -24,10 +32,9 @@ pub fn advance(
     not is_finished(tree, world, leaf)
   }
 
-  // The tree starts at no other time, so one that ends waits for the next step.
-  claim every at, event in result.events {
-    if is_try(event) and is_root(tree, event.node) { at == 0 and running is none }
-  }
+  claim terminates
+
+  // ---- Conditions and outcomes ----
 
   // A `when` or an `only while` only starts, and a wait only succeeds, if its condition holds.
   claim every event in result.events { obeys_condition(tree, world, event) }
@@ -43,6 +50,35 @@ pub fn advance(
     }
   }
 
+  // ---- Order: a sequence resumes at its unfinished child ----
+
+  // Unless it's outranked or in a block that's due, a fielder carries on where it was.
+  claim if running is some(leaf) and is_undisturbed(tree, world, held_back, starts, leaf) {
+    result.events.is_empty() == not is_finished(tree, world, leaf)
+  }
+
+  // Unless it's outranked, it never goes back.
+  claim if running is some(leaf) and not is_outranked(tree, world, held_back, leaf) {
+    every event in result.events {
+      if event.change is :started { event.node > leaf }
+    }
+  }
+
+  // A sequence runs its children in order, and neither repeats nor skips one.
+  claim every at, event in result.events {
+    keeps_sequence_order(tree, result.events.get(at - 1), event)
+  }
+
+  // A choice tries its branches in order, apart from the one start with which a branch takes over.
+  claim every at, event in result.events {
+    keeps_choice_order(tree, result.events.get(at - 1), event)
+      or (running is some(leaf)
+        and takes_over(tree, world, held_back, starts, event.node, leaf)
+        and result.events.find_where(one => one.change is :started) == at)
+  }
+
+  // ---- Switching: a higher branch takes over as soon as its condition holds ----
+
   // The highest branch that outranks the running one is the first thing to start in this step,
   // unless it's inside a block that's due.
   claim if running is some(leaf) {
@@ -54,8 +90,29 @@ pub fn advance(
     }
   }
 
-  // Otherwise the outermost block that's due ends, from the inside out, and cuts nothing else
-  // short.
+  // The blocks that a switch interrupts are just those between the choice and what was running.
+  claim if running is some(leaf) {
+    every branch in 0..leaf {
+      if takes_over(tree, world, held_back, starts, branch, leaf) {
+        every block in 0..tree.nodes.size {
+          result.events.has(Event { node: block, change: :interrupted })
+            == (branch < block < leaf < tree.nodes[block].end)
+        }
+      }
+    }
+  }
+
+  // A step only stops below a branch whose condition holds if that's held back, or has just failed.
+  claim if result.running is some(leaf) {
+    every branch in 0..leaf {
+      if outranks(tree, world, held_back, branch, leaf) { has_failed(result.events, branch) }
+    }
+  }
+
+  // ---- Giving up: a block that's due ends, and no other gives up ----
+
+  // Unless a choice around it switches, the outermost block that's due ends, from the inside out,
+  // and cuts nothing else short.
   claim if running is some(leaf) {
     every block in 0..leaf {
       if has_to_end(tree, world, held_back, starts, block, leaf) {
@@ -80,6 +137,8 @@ pub fn advance(
     }
   }
 
+  // ---- Ending exactly once, whether by a switch, by giving up or by finishing ----
+
   // Nothing but a switch or a block that's due cancels or interrupts anything.
   claim every event in result.events {
     if event.change is :canceled | :interrupted {
@@ -98,20 +157,8 @@ pub fn advance(
     if event.change is :canceled { at == 0 and not is_finished(tree, world, event.node) }
   }
 
-  // The blocks that a switch interrupts are just those between the choice and what was running.
-  claim if running is some(leaf) {
-    every branch in 0..leaf {
-      if takes_over(tree, world, held_back, starts, branch, leaf) {
-        every block in 0..tree.nodes.size {
-          result.events.has(Event { node: block, change: :interrupted })
-            == (branch < block < leaf < tree.nodes[block].end)
-        }
-      }
-    }
-  }
-
-  // Each is interrupted once, from the inside out, straight after what was running has ended. Only
-  // in a block that's due may others end by themselves first.
+  // A block is interrupted once, from the inside out, straight after what was running has ended.
+  // Only in a block that's due may others end by themselves first.
   claim every at, event in result.events {
     if event.change is :interrupted {
       result.events.get(at - 1) is some(inner)
@@ -126,39 +173,6 @@ pub fn advance(
 
   // Whatever the reason, no action ends twice or is dropped without ending.
   claim is_paired(tree, running, result)
-
-  // Unless it's outranked or in a block that's due, a fielder carries on where it was.
-  claim if running is some(leaf) and is_undisturbed(tree, world, held_back, starts, leaf) {
-    result.events.is_empty() == not is_finished(tree, world, leaf)
-  }
-
-  // Unless it's outranked, it never goes back.
-  claim if running is some(leaf) and not is_outranked(tree, world, held_back, leaf) {
-    every event in result.events {
-      if event.change is :started { event.node > leaf }
-    }
-  }
-
-  claim every at, event in result.events {
-    keeps_sequence_order(tree, result.events.get(at - 1), event)
-  }
-
-  // A choice tries its branches in order, apart from the one start with which a branch takes over.
-  claim every at, event in result.events {
-    keeps_choice_order(tree, result.events.get(at - 1), event)
-      or (running is some(leaf)
-        and takes_over(tree, world, held_back, starts, event.node, leaf)
-        and result.events.find_where(one => one.change is :started) == at)
-  }
-
-  // A step only stops below a branch whose condition holds if that's held back, or has just failed.
-  claim if result.running is some(leaf) {
-    every branch in 0..leaf {
-      if outranks(tree, world, held_back, branch, leaf) { has_failed(result.events, branch) }
-    }
-  }
-
-  claim terminates
 
   leaf = running else return follow(tree, world, attempt(tree, world, 0))
   ending = natural_end(tree, world, leaf)
