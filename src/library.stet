@@ -84,6 +84,10 @@ fn index_and_check(declarations: [Declaration]) -> Library {
 }
 
 fn index_by_name(declarations: [Declaration]) -> Library {
+  claim if are_distinct(declarations.map(one => one.name)) {
+    holds_just(result.declarations, declarations)
+  }
+
   var library = Library {}
   for at, declaration in declarations {
     invariant if are_distinct(declarations.map(one => one.name)) {
