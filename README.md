@@ -1,16 +1,84 @@
 # fielder
 
-Reads the behavior trees of computer-controlled cricket fielders, checks them, and follows a timeline of facts and action outcomes. It prints the tree with the active path at each step, and then marks the lines that never ran.
+A cricket game's designers write the decisions of its computer-controlled fielders as behavior trees. This command lets them see what a tree does without playing the game. It checks the tree files, follows a timeline of what happens on the field, and prints what the fielder does at each step. Then it marks the lines that never ran.
 
-Build it with `stet release -o out/fielder`. Then:
+## A first example
 
-    out/fielder check examples/common.bt examples/cover.bt
-    out/fielder show examples/common.bt --tree 'return_ball(keeper)'
-    out/fielder run examples/common.bt examples/cover.bt --timeline examples/drive.timeline
+The fielder in examples/slip.bt crouches until a catch is on, and then dives and appeals:
 
-`check` looks for mistakes, `show` prints a tree with its shared trees expanded, and `run` follows a timeline. `run --summary` prints only the summary, and `run --steps 3-5` only those steps and their summary. `show` and `run` use the one tree that has no parameters and that no other uses, unless `--tree` names another. Giving `--timeline` (or `-t`), `--tree` or `--steps` more than once is a wrong command line, even with the same value.
+```
+fact catch_on
+action crouch  action dive  action appeal
 
-The exit code is 1 for mistakes in a file, which are listed as `file:line:column: message`, and 2 for a wrong command line, a file that can't be read or output that can't be written.
+tree slip {
+  interruptible choice {
+    when catch_on { do dive  do appeal }
+    otherwise { do crouch }
+  }
+}
+```
+
+In examples/edge.timeline, the catch comes in the second step:
+
+```
+step "The bowler runs in"
+
+step "Edged"
+  catch_on is true
+```
+
+Build the command with `stet release -o out/fielder`, and run it:
+
+    out/fielder run examples/slip.bt --timeline examples/edge.timeline
+
+```
+Step 1: The bowler runs in
+  Fielder: crouch started
+> examples/slip.bt:4  tree slip               started
+> examples/slip.bt:5    interruptible choice  started
+  examples/slip.bt:6      when catch_on       condition is false
+  examples/slip.bt:6        do dive
+  examples/slip.bt:6        do appeal
+> examples/slip.bt:7      otherwise           started
+> examples/slip.bt:7        do crouch         started
+
+Step 2: Edged
+  Given: catch_on is true
+  Fielder: crouch canceled, dive started
+> examples/slip.bt:4  tree slip
+> examples/slip.bt:5    interruptible choice
+> examples/slip.bt:6      when catch_on       started
+> examples/slip.bt:6        do dive           started
+  examples/slip.bt:6        do appeal
+  examples/slip.bt:7      otherwise           interrupted
+  examples/slip.bt:7        do crouch         canceled
+
+Summary of 2 steps
+  examples/slip.bt:4  tree slip               1-2 still running
+  examples/slip.bt:5    interruptible choice  1-2 still running
+  examples/slip.bt:6      when catch_on       2 still running
+  examples/slip.bt:6        do dive           2 still running
+! examples/slip.bt:6        do appeal         unvisited
+  examples/slip.bt:7      otherwise           1-2 interrupted
+  examples/slip.bt:7        do crouch         1-2 canceled
+Unvisited: 1 of 7 lines
+```
+
+The lines marked `>` are running. In step 2, the higher branch takes over, so `crouch` is canceled and `dive` starts. The timeline never says `dive succeeds`, so the fielder never appeals, and the summary marks that line with `!`.
+
+## Commands
+
+Each command takes one or more tree files.
+
+- `fielder run FILE... --timeline FILE` follows a timeline. With `--summary` it prints only the summary, and with `--steps 3-5` it prints only those steps and their summary.
+- `fielder check FILE...` looks for mistakes.
+- `fielder show FILE...` prints a tree with its shared trees expanded.
+
+The exit code is 1 for mistakes in a file, which are listed as `file:line:column: message`, and 2 for a wrong command line, a file that can't be read or output that can't be written. Giving `--timeline` (or `-t`), `--tree` or `--steps` more than once is a wrong command line, even with the same value.
+
+### Which tree is followed
+
+`show` and `run` use the one tree that has no parameters and that no other uses, unless `--tree` names another, as in `--tree 'return_ball(keeper)'`.
 
 ## Tree files
 
@@ -154,7 +222,7 @@ Every fact starts false, and keeps its value until a step changes it. In each st
 
 ## Reading the output
 
-In each step, `>` marks the active path, and the notes say what happened to each line. Here's part of the example's third step:
+In each step, `>` marks the active path, and the notes say what happened to each line. Here's part of the third step that's printed for examples/common.bt and examples/cover.bt, with examples/drive.timeline:
 
 ```
 Step 3: It's in the air

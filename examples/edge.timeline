@@ -1,0 +1,4 @@
+step "The bowler runs in"
+
+step "Edged"
+  catch_on is true
