@@ -78,7 +78,9 @@ The exit code is 1 for mistakes in a file, which are listed as `file:line:column
 
 ### Which tree is followed
 
-`show` and `run` use the one tree that has no parameters and that no other uses, unless `--tree` names another, as in `--tree 'return_ball(keeper)'`.
+`show` and `run` use the one tree that has no parameters and that no other uses, unless `--tree` names another, as in `--tree 'return_ball(keeper)'`. So if your fielder has parameters, always name it. Without `--tree`, a spare tree with no parameters is followed in its place.
+
+`--tree` is read like a call in a tree file, so a `#` in it begins a comment, and `--tree 't#2'` follows `t`. That counts as using the value, so it isn't refused.
 
 ## Tree files
 
@@ -153,6 +155,7 @@ interruptible choice {
 - The highest other branch that's ready still takes over, in that choice or in one nested inside it.
 - Only interrupting is held back. A choice that starts afresh, or moves on after a branch fails, tries its branches in order, held back or not.
 - Each use of a shared tree keeps track of this for itself.
+- In `when a { only while b { … } }`, a false `b` fails the branch, which is then held back until `a` has been false. Writing `when a and b` avoids that.
 
 ### Giving up
 
@@ -216,7 +219,7 @@ step
   catch_on is true              # or false
 ```
 
-A title is on one line, and ends at its second quote. There are no escapes, so it can't hold a quote. A `#` inside a title is text, and a `#` directly after its closing quote is a mistake: a comment needs a space before it there. Any other `#` begins a comment.
+A title is on one line, and ends at its second quote. There are no escapes, so it can't hold a quote. A `#` inside a title is text, and a `#` directly after its closing quote is a mistake: a comment needs a space before it there. Any other `#` begins a comment. That includes one after a title and a space, whatever follows it, so `step "Ball " #2" is hit" catch_on is true` sets no fact.
 
 Every fact starts false, and keeps its value until a step changes it. In each step, the facts and outcomes arrive together, and then the fielder goes as far as it can. When the whole tree ends, it starts again from its top in the next step.
 
@@ -295,6 +298,7 @@ Unvisited: 1 of 12 lines
 - Each row of the summary lists only the runs that share a step with the range. They're listed whole, even if they began before it or ended after it.
 - A line that ran only outside the range, like `do chase` here, has nothing beside it. `!`, `unvisited` and the count on the last line are still for lines that never ran in the whole timeline.
 - With `--summary` as well, only that summary is printed.
+- Memory grows with the timeline, even with `--steps`, since all its steps and every run of each line are kept.
 - If B is past the timeline's last step, the range ends at that step, and the heading says so.
 - A and B are in digits, with A at least 1 and B at least A. Anything else is a wrong command line, and so is an A that's past the last step.
 
