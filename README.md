@@ -304,65 +304,27 @@ Unvisited: 1 of 12 lines
 
 ## What's proved, and what's tested
 
-The proofs cover checking names and arguments, expanding shared trees, taking a step, and the record behind the summary. Reading the files and the command line, passing each part's answer to the next, and printing are only tested. The proofs don't rule out a crash, such as from running out of memory.
+`stet prove --thorough` checks the proofs, and `stet test --thorough --scripts` runs the tests. A proof holds for every input, but these don't rule out a crash, such as from running out of memory.
 
-**Checking** (src/library.stet)
+### Proved
 
-- Tree files are refused if they have an unknown name, a name of the wrong sort (such as a fact after `do`), or arguments of the wrong number or kind.
-- They're also refused if a kind, fact, action or tree is declared twice, or has two parameters of the same name.
-- In files that are accepted, no tree expands to more than 1,000,000 lines (src/sizes.stet).
-- The tree to follow is a declared one, with the right number and kinds of arguments. That it's the one you meant is only tested.
-- The check of a single name and its arguments passes if they're right, and only then, as long as every kind in the files is declared. That each entry of a timeline goes through this check is only tested.
+- **Checking** (src/library.stet). Tree files are refused if they have an unknown name, a name of the wrong sort, or arguments of the wrong number or kind. So are files that declare a kind, fact, action or tree twice, or have a tree that expands to more than 1,000,000 lines.
+- **Shared trees** (src/expand.stet). Each use gets its own copy of the whole body, with that use's arguments, and so has its own progress.
+- **Taking a step** (src/engine.stet and src/engine/advance.stet). Each step goes on from where the last one stopped, and never loops forever. Facts last until they're changed, and a running action ends with the outcome that it's given. A `when` or an `only while` only starts, and a wait only succeeds, if its condition holds.
+- **Order.** Unless a choice switches or a block is due, the fielder stays on an unfinished action or wait, and sequences and choices try their children in order.
+- **Switching.** An interruptible choice switches to the highest branch above the running one whose condition holds and that isn't held back, unless a choice around it switches or a block around it is due. A branch above the running one is held back exactly when it has failed and its condition hasn't been false since.
+- **Giving up.** The outermost block that's due ends in that step, as "Giving up" describes, and no other block gives up. No step ends inside an `only while` whose condition is false, or a `within` whose time is up.
+- **Canceling.** Only a switch or a block that's due cancels an action or a wait. It's then canceled exactly once, unless it finished in that step. No action or wait ends twice, or is dropped without ending.
+- **The record behind the summary** (src/history.stet). It has each line's starts and endings, and no others, so a line is unvisited exactly when it never started. For a range of steps, it gives just the runs that share a step with the range, unaltered.
+- **Ignored outcomes** (src/ignored.stet). An outcome is ignored exactly when its action wasn't running as the step began. Counting a step adds each outcome that it ignored, once.
 
-**Expanding** (src/expand.stet, src/tree.stet)
+### Only tested
 
-- Each use of a shared tree gets its own copy of the whole body, in order. Progress is kept by the copy's lines, so each use has its own.
-- The copy's actions and conditions get that use's arguments, by position, and no other use's.
-- A fact or an action in a timeline is spelled just as it is in an expanded tree, so that the two match (src/arguments.stet).
+- Reading the files and the command line is only tested. That includes how a condition is grouped, checking each entry of a timeline, and following the tree that you meant.
+- So is refusing a tree that uses itself, which expanding relies on to come to an end. The same goes for refusing a repeated value or a parameter that's named like a value, and for accepting files that have no mistake.
+- Passing each part's answer to the next, such as a step to the fielder and its result to the record, is only tested.
+- So is all that's printed, including the marks, the messages and the steps that `--steps` selects, and that each ignored outcome is either listed or counted, and never both.
 
-**Taking a step,** for every expanded tree and all facts and outcomes (src/engine.stet)
+That no block ends twice, or without starting, is checked as the program runs.
 
-- Facts start false, and last until a step changes them. An outcome only counts in its own step.
-- `not`, `and` and `or` have their usual meanings (src/conditions.stet).
-- Each step goes on from where the last one stopped. The tree starts from its top if nothing was running, and at no other time.
-- A step never loops forever. It only stops at an action, at a wait whose condition is false, or at the end of the tree.
-- A `when` or an `only while` starts only if its condition holds, and is passed over only if it doesn't.
-- A wait succeeds as soon as its condition holds, and never fails.
-- A running action ends with the outcome that the timeline gives it, and no action succeeds or fails otherwise.
-- An outcome is ignored if its action wasn't running when the step began, and only then.
-- Unless a choice switches or a block is due, the fielder stays on an unfinished action or wait. Only a switch takes it back to an earlier line before the tree has ended.
-- A sequence runs its children in order, each after the one before has succeeded. It succeeds only after its last child, and fails only when a child does. So does an `only while` or a `within` that doesn't give up.
-- Apart from a switch, a choice tries its branches in order, each after the one before has failed. It succeeds only when a branch does, and fails only after its last one.
-
-**Switching and giving up** (src/engine.stet)
-
-- An interruptible choice switches to the highest branch above the running one whose condition holds and that isn't held back, unless the choice is in a block that's due. If nested choices could both switch, the outer one does.
-- That branch is the first thing to start in the step. Just the blocks between the choice and what was running are interrupted, once each.
-- A branch above the running one is held back if it has failed and its condition hasn't been false since, and only then. So unless a fact changes, no choice switches in the next step.
-- The outermost block that's due ends in that step, as "Giving up" describes, unless a choice around it switches. Nothing inside it is tried, and no other block gives up. Giving up counts as a failure.
-- No step ends inside an `only while` whose condition is false, or inside a `within` whose time is up. Each `within` counts the steps from its own latest start.
-- Nothing is canceled or interrupted, except by a switch or a block that's due.
-- Then the running action or wait is canceled exactly once, before anything starts, unless it finished in that step.
-- No action or wait ends twice, or is dropped without ending. That no block ends twice, or without starting, is checked at run time.
-
-**The record behind the summary** (src/history.stet, src/ignored.stet)
-
-- It has each line's starts and endings, with their steps, and no others. A line is unvisited exactly when no step started it.
-- For a range of steps, it gives every run that shares a step with the range, and no other, unaltered and in order.
-- A range that goes past the timeline's last step is cut there. It's refused if it begins past that step, and only then (src/step_range.stet).
-- Adding a step to the count of ignored outcomes adds each one that it ignored, once, and nothing else. The first to be added is the one that's kept. Which steps are added is only tested.
-
-**Only tested**
-
-- Reading tree files and timelines, including how a condition is grouped, the number in a `within`, where a statement may stand, and gathering the declarations of all the files.
-- Reading `--tree`, so that a wrong one is refused and no other tree is followed in its place, and which tree is followed without it.
-- That a tree that uses itself is refused. Expanding relies on that to come to an end.
-- That a kind's values differ, and that no parameter is named like a value.
-- That checking an argument stays quick, even in a kind of 100,000 values.
-- That files with no mistake are accepted, even with a tree of exactly 1,000,000 lines, and which trees are reported as too large.
-- Handing each step from the timeline to the fielder, and what happened in it to the record.
-- Reading the numbers in `--steps`, which steps are then printed, that they read as they do without it, and that the summary prints the runs that the record gave for that range.
-- That each ignored outcome is either listed in a printed step or counted in the summary, and never both.
-- All the printed text, including the `>` and `!` marks, and each message's words and place.
-
-Besides examples, the tests compare all that `show` and `run` print with a separate, plain model (src/model.tests), on random trees, conditions, arguments, layouts, timelines and ranges of steps. They plant one wrong name or argument in those files, which has to be reported there and nowhere else. They also add a `use`, which has to be refused if it makes a cycle, and only then. The command is also run on damaged and very large input, in little memory, and with its output lost.
+The tests in src/end_to_end/ run the whole command, with a file for each subject. Besides examples, they compare all that `show` and `run` print with a separate, plain model (src/model.tests), on random trees, timelines and ranges of steps. They also try planted mistakes, damaged files and little memory. The scripts in test/ try very large input, and output that can't be written.
