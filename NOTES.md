@@ -19,7 +19,7 @@
 - An empty block succeeds at once, but a choice needs at least one branch.
 - `not` binds tightest, then `and`, then `or`. A condition that's nested 1,000 deep or more is refused.
 - A line ends with LF, CR LF or CR. Unicode's line and paragraph separators are refused, even in a comment, unless they're in a step's title.
-- Names are ASCII letters, digits and `_`, and aren't keywords. Kinds, facts, actions and trees can't share a name, and a parameter can't be named like a value.
+- Names are ASCII letters, digits and `_`, and aren't keywords. Kinds, facts, actions and trees can't share a name, nor can two values of one kind or two parameters of one declaration. A parameter can't be named like a value.
 - The number in a `within` may have leading zeros, which aren't printed. `1,000` and `1.5` are wrong numbers, reported where they begin. A missing `steps` is reported where it should be.
 - The printed tree has one row for each statement, with its arguments filled in, and no comments or braces.
 - If several sets of trees use themselves, only one of those cycles is reported at a time.
